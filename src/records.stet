@@ -1,0 +1,124 @@
+// What the player has saved, and the dates that follow from it. No code here sees the true years.
+import ./finds { Dating, FindKind }
+import ./site { Layer, Spot, Years }
+
+// Shows a layer at one spot, `level` layers up from the bedrock.
+pub data Drawing { layer: Layer, spot: Spot, level: Size }
+
+pub data LabResult { find_number: Int, layer_number: Int, kind: FindKind, dating: Dating }
+
+pub data Records { drawings: List<Drawing> = [], results: List<LabResult> = [] }
+
+// The years in which a layer could have been laid, as the result that sets each end. An end that
+// no result sets is open.
+pub data Range { start: LabResult?, end: LabResult? }
+
+pub fn Range.earliest(self) -> Int? { @start?.dating.earliest }
+pub fn Range.latest(self) -> Int? { @end?.dating.latest }
+
+pub spec fn is_within(year: Int, range: Range) -> Bool {
+  (if range.start is some(start) { start.dating.earliest <= year })
+    and (if range.end is some(end) { year <= end.dating.latest })
+}
+
+// Whether a history with these years could have left these records.
+pub spec fn allows(records: Records, years: Years) -> Bool {
+  (every drawing in records.drawings { years.has(drawing.layer.number) })
+    and (every upper in records.drawings {
+      every lower in records.drawings {
+        if upper.spot == lower.spot and upper.level > lower.level {
+          years[lower.layer.number] <= years[upper.layer.number]
+        }
+      }
+    })
+    and every dated in records.results {
+      years.has(dated.layer_number)
+        and dated.dating.earliest <= years[dated.layer_number]
+        and (if dated.kind.is_contemporary { years[dated.layer_number] <= dated.dating.latest })
+    }
+}
+
+pub fn Records.is_drawn(self, layer_number: Int) -> Bool {
+  @drawings.any(drawing => drawing.layer.number == layer_number)
+}
+
+pub fn Records.is_drawn_at(self, spot: Spot, level: Int) -> Bool {
+  @drawings.any(drawing => drawing.spot == spot and drawing.level == level)
+}
+
+pub fn Records.result_for(self, find_number: Int) -> read LabResult? {
+  @results.first_where(dated => dated.find_number == find_number)
+}
+
+type Direction = down | up
+
+spec fn is_toward(direction: Direction, from: Int, to: Int, years: Years) -> Bool {
+  years.has(to) and match direction {
+    :down => years[to] <= years[from]
+    :up => years[to] >= years[from]
+  }
+}
+
+table Direction.leads(self, from_level: Int, to_level: Int) -> Bool {
+  :down | _ | _ => to_level < from_level
+  :up   | _ | _ => to_level > from_level
+}
+
+// A layer's number, and those of all the layers that a chain of drawings puts under it or over it.
+fn Records.chain(self, layer_number: Int, direction: Direction) -> List<Int> {
+  claim every years: Years {
+    if allows(self, years) and years.has(layer_number) {
+      every other in result { is_toward(direction, layer_number, other, years) }
+    }
+  }
+
+  var reached: List<Int> = [layer_number], done = 0
+  while done < reached.size {
+    invariant every years: Years {
+      if allows(self, years) and years.has(layer_number) {
+        every other in reached { is_toward(direction, layer_number, other, years) }
+      }
+    }
+
+    for other in @neighbors(reached[done], direction) { reached.push_unique(other) }
+    done += 1
+  }
+
+  reached
+}
+
+// The layers that were drawn under a layer, or over it, at a spot where it was drawn too.
+fn Records.neighbors(self, layer_number: Int, direction: Direction) -> List<Int> {
+  claim every years: Years {
+    if allows(self, years) {
+      every other in result { is_toward(direction, layer_number, other, years) }
+    }
+  }
+
+  own = @drawings.filter(drawing => drawing.layer.number == layer_number)
+  @drawings
+    .filter(to => own.any(from => from.spot == to.spot and direction.leads(from.level, to.level)))
+    .map(drawing => drawing.layer.number)
+}
+
+// A layer is no older than any find in it or under it, and no newer than any contemporary find in
+// it or over it.
+pub fn Records.range(self, layer_number: Int) -> Range {
+  // The range follows from the records: no history that they allow falls outside it.
+  claim every years: Years {
+    if allows(self, years) and years.has(layer_number) { is_within(years[layer_number], result) }
+  }
+
+  // The finds that it cites were saved and dated.
+  claim if result.start is some(start) { @results.has(start) }
+  claim if result.end is some(end) { @results.has(end) }
+
+  under = @chain(layer_number, :down)
+  over = @chain(layer_number, :up)
+  starts = @results.filter(dated => under.has(dated.layer_number))
+  ends = @results.filter(dated => dated.kind.is_contemporary and over.has(dated.layer_number))
+  Range {
+    start: starts.max_by(dated => dated.dating.earliest),
+    end: ends.min_by(dated => dated.dating.latest),
+  }
+}
