@@ -76,6 +76,8 @@ fn Past.spread(edit self, kind: LayerKind, year: Int, spots: [Spot], story: Str)
   ground = spots.map(spot => @site.height(spot)).max() else panic("a layer lies somewhere")
   for spot in spots {
     finds = @finds(kind, year)
+
+    // allow(slow-guard): a site has at most 25 layers.
     @site.lay(spot, Patch { layer, height: ground + 1, finds })
   }
 }
@@ -89,6 +91,8 @@ fn Past.sink_pit(edit self, year: Int) {
 
   layer = @begin(:pit, year, "{pick(edit @rng, pits)} was dug, and filled in.")
   finds = @finds(:pit, year)
+
+  // allow(slow-guard): a site has at most 25 layers.
   @site.lay(spot, Patch { layer, height, finds })
 }
 

@@ -1,0 +1,202 @@
+// The excavation: what's left in the ground, what has been saved, and the time and money used.
+import ./finds { Find }
+import ./records { Drawing, LabResult, Records, allows }
+import ./site { Layer, Patch, Site, Spot }
+
+pub const days = 30
+pub const diggers = 3
+pub const grant = 300
+
+// A shift is one digger's day.
+const all_shifts = days * diggers
+
+// A find that has been sieved out. Finds are numbered from 1, in the order they were bagged.
+pub data Bag { layer: Layer, spot: Spot, find: Find }
+
+pub type Refusal =
+  | time_is_up
+  | bedrock(Spot)
+  | already_drawn(Spot)
+  | already_sieved(Spot)
+  | no_such_find(Int)
+  | already_dated(Int)
+  | cannot_afford(price: Int)
+
+pub type Dig {
+  pub readonly site: Site,
+  left: List<Size>,                  // how many layers are still in the ground at each spot
+  sieved: Set<(Spot, Int)> = Set(),  // spots and levels
+  pub readonly bags: List<Bag> = [],
+  pub readonly records: Records = Records {},
+  shifts_used: Int = 0,
+  pub readonly money: Int = grant,
+}
+  claim @left.size == Spot.all.size
+  claim every at in 0..@left.size { @left[at] <= @site.stacks[at].size }
+
+  // There are thirty days and one grant, and every date was paid for.
+  claim 0 <= @shifts_used <= all_shifts
+  claim @money >= 0 and @money + @records.results.sum(dated => dated.kind.price) == grant
+
+  // The records are true.
+  claim every drawing in @records.drawings { is_true_of(drawing, @site) }
+  claim every bag in @bags {
+    @site.years.has(bag.layer.number) and bag.find.fits(@site.years[bag.layer.number])
+  }
+  claim allows(@records, @site.years)
+
+  // The past doesn't change, what's removed doesn't come back, and time doesn't run backward.
+  claim every method {
+    identical(@site, old @site) and @shifts_used >= old @shifts_used
+  }
+  claim every method {
+    every at in 0..@left.size { @left[at] <= (old @left)[at] }
+  }
+
+  // Nothing that has been saved is lost.
+  claim every method {
+    extends(@records.drawings, old @records.drawings)
+      and extends(@records.results, old @records.results)
+      and extends(@bags, old @bags)
+  }
+
+  // Only a layer that's uncovered and still in the ground can be drawn or give up its finds, and
+  // only a bagged find can be dated.
+  claim every method {
+    every drawing in @records.drawings[(old @records.drawings).size..] {
+      drawing.level == (old @left)[Int(drawing.spot)] - 1
+    }
+  }
+  claim every method {
+    every bag in @bags[(old @bags).size..] {
+      (old self).top(bag.spot) is some(patch)
+        and patch.layer == bag.layer
+        and patch.finds.has(bag.find)
+    }
+  }
+  claim every dated in @records.results {
+    1 <= dated.find_number <= @bags.size
+      and dated == lab_result(dated.find_number, @bags[dated.find_number - 1])
+  }
+
+spec fn extends<T: Exact>(now: [T], before: [T]) -> Bool {
+  now.size >= before.size and identical(now[..before.size], before)
+}
+
+spec fn is_true_of(drawing: Drawing, site: Site) -> Bool {
+  site.stack(drawing.spot).get(drawing.level) is some(patch) and patch.layer == drawing.layer
+}
+
+pub fn Dig.new(take site: Site) -> Dig {
+  left: List<Size> = site.stacks.map(stack => stack.size)
+  Dig { site, left }
+}
+
+// The layers still in the ground at a spot, from the bottom up.
+pub fn Dig.remaining(self, spot: Spot) -> [Patch] { @site.stack(spot)[..@left[Int(spot)]] }
+
+pub fn Dig.top(self, spot: Spot) -> read Patch? { @remaining(spot).last() }
+
+fn Dig.top_level(self, spot: Spot) -> Int { @left[Int(spot)] - 1 }
+
+pub fn Dig.is_top_drawn(self, spot: Spot) -> Bool { @records.is_drawn_at(spot, @top_level(spot)) }
+
+pub fn Dig.is_top_sieved(self, spot: Spot) -> Bool { @sieved.has((spot, @top_level(spot))) }
+
+pub fn Dig.day(self) -> Int { @shifts_used / diggers + 1 }
+
+pub fn Dig.free_diggers(self) -> Int { diggers - @shifts_used % diggers }
+
+pub fn Dig.is_over(self) -> Bool { @shifts_used == all_shifts }
+
+// The layer that a digger who's sent to a spot would work on.
+fn Dig.workface(self, spot: Spot) -> Patch {
+  if @is_over() { fail Refusal.time_is_up }
+  @top(spot) else fail Refusal.bedrock(spot)
+}
+
+// Destroys the top layer at a spot, with any finds that are still in it.
+pub fn Dig.remove(edit self, spot: Spot) -> Layer {
+  claim fails == ((old self).is_over() or (old self).remaining(spot).is_empty())
+  claim if fails { identical(self, old self) } else { @shifts_used == old @shifts_used + 1 }
+
+  // What goes is the layer that nothing covers, at that spot alone, and none of it is recorded.
+  claim if succeeds {
+    (old self).top(spot) is some(patch)
+      and patch.layer == result
+      and (old self).remaining(spot) == @remaining(spot) + [patch]
+  }
+
+  claim every other: Spot {
+    other == spot or @remaining(other) == (old self).remaining(other)
+  }
+
+  claim @records == old @records and @bags == old @bags
+
+  layer = @workface(spot).layer
+  @left[Int(spot)] -= 1
+  @shifts_used += 1
+  layer
+}
+
+// Draws the top layer at a spot, and wherever else it's uncovered. Returns the spots that are new.
+pub fn Dig.draw(edit self, spot: Spot) -> List<Spot> {
+  claim if fails { identical(self, old self) } else { @shifts_used == old @shifts_used + 1 }
+  claim @left == old @left
+
+  layer = @workface(spot).layer
+  spots = Spot.all.filter(other => @top(other)?.layer == layer and not @is_top_drawn(other))
+  if spots.is_empty() { fail Refusal.already_drawn(spot) }
+
+  drawings = spots.map(other => Drawing { layer, spot: other, level: @top_level(other) })
+  @records.drawings.append(drawings)
+  @shifts_used += 1
+  spots
+}
+
+// Bags the finds in the top layer at a spot, and returns how many there were.
+pub fn Dig.sieve(edit self, spot: Spot) -> Size {
+  claim if fails { identical(self, old self) } else { @shifts_used == old @shifts_used + 1 }
+  claim @left == old @left
+
+  patch = @workface(spot)
+  if @is_top_sieved(spot) { fail Refusal.already_sieved(spot) }
+
+  @sieved.add((spot, @top_level(spot)))
+  @bags.append(patch.finds.map(find => Bag { layer: patch.layer, spot, find }))
+  @shifts_used += 1
+  patch.finds.size
+}
+
+fn lab_result(find_number: Int, bag: Bag) -> LabResult {
+  LabResult {
+    find_number,
+    layer_number: bag.layer.number,
+    kind: bag.find.kind,
+    dating: bag.find.dating,
+  }
+}
+
+// Pays the lab to date a find. This takes no digger, and can be done after the last day.
+pub fn Dig.date(edit self, find_number: Int) -> LabResult {
+  claim if fails { identical(self, old self) }
+  claim @left == old @left and @shifts_used == old @shifts_used
+
+  if not 1 <= find_number <= @bags.size { fail Refusal.no_such_find(find_number) }
+  if @records.result_for(find_number) is not none { fail Refusal.already_dated(find_number) }
+  dated = lab_result(find_number, @bags[find_number - 1])
+  if dated.kind.price > @money { fail Refusal.cannot_afford(dated.kind.price) }
+
+  @money -= dated.kind.price
+  @records.results.push(dated)
+  dated
+}
+
+// Sends home any diggers who have no job today.
+pub fn Dig.end_day(edit self) {
+  claim if fails { identical(self, old self) } else { @day() == (old self).day() + 1 }
+  claim @left == old @left
+
+  if @is_over() { fail Refusal.time_is_up }
+  @shifts_used += @free_diggers()
+}

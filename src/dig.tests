@@ -1,0 +1,75 @@
+import ./fixtures { small_site }
+
+test "layers come off from the top, down to the bedrock" {
+  var dig = Dig(small_site())
+  expect dig.remove(:b).number == 104
+  expect dig.remove(:b).number == 102
+  expect dig.remove(:b).number == 103
+  expect dig.remove(:b) fails :bedrock(:b)
+  expect dig.draw(:b) fails :bedrock(:b)
+  expect dig.sieve(:b) fails :bedrock(:b)
+  expect dig.top(:c)?.layer.number == 104
+}
+
+test "one drawing covers a layer wherever it's uncovered, and nowhere else" {
+  var dig = Dig(small_site())
+  expect dig.draw(:b) == [:b, :c]
+  expect dig.draw(:c) fails :already_drawn(:c)
+  expect dig.draw(:a) == [:a]
+  _ = dig.remove(:b)
+  expect dig.draw(:a) == [:b]
+}
+
+test "a sieve bags each find once" {
+  var dig = Dig(small_site())
+  expect dig.sieve(:b) == 1
+  expect dig.sieve(:b) fails :already_sieved(:b)
+  _ = dig.remove(:b)
+  expect dig.sieve(:b) == 0
+  expect dig.bags.map(bag => bag.find.kind) == [:grain]
+}
+
+test "a find that's removed with its layer can't be dated" {
+  var dig = Dig(small_site())
+  _ = dig.remove(:b)
+  expect dig.date(each(Int.min_value(), 0, 1, Int.max_value())) fails :no_such_find(_)
+}
+
+test "the lab charges once for a find" {
+  var dig = Dig(small_site())
+  _ = dig.sieve(:b)
+  expect dig.date(1).dating.name == "charred barley"
+  expect dig.date(1) fails :already_dated(1)
+  expect dig.money == grant - 50
+}
+
+test "the lab takes the last pound, but gives no credit" {
+  var site = small_site()
+  burnt = site.stack(:b)[2]
+  site.lay(:d, Patch { ..burnt, finds: List.filled(7, burnt.finds[0]) })
+
+  var dig = Dig(site)
+  _ = dig.sieve(:d)
+  for number in 1..=6 { _ = dig.date(number) }
+  expect dig.money == 0
+  expect dig.date(7) fails :cannot_afford(50)
+}
+
+test "a day is three jobs, and after thirty only the lab is open" {
+  var dig = Dig(small_site())
+  _ = dig.draw(:b)
+  _ = dig.sieve(:b)
+  expect (dig.day(), dig.free_diggers()) == (1, 1)
+  _ = dig.remove(:b)
+  expect (dig.day(), dig.free_diggers()) == (2, 3)
+
+  for _ in 2..30 { dig.end_day() }
+  expect dig.day() == 30 and not dig.is_over()
+  _ = dig.draw(:a)
+  dig.end_day()
+  expect dig.remove(:a) fails :time_is_up
+  expect dig.sieve(:a) fails :time_is_up
+  expect dig.draw(:c) fails :time_is_up
+  expect dig.end_day() fails :time_is_up
+  expect dig.date(1).layer_number == 104
+}
