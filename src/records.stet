@@ -1,6 +1,6 @@
 // What the player has saved, and the dates that follow from it. No code here sees the true years.
 import ./finds { Dating, FindKind }
-import ./site { Layer, Spot, Years }
+import ./site { Layer, LayerKind, Spot, Years }
 
 // Shows a layer at one spot, `level` layers up from the bedrock.
 pub data Drawing { layer: Layer, spot: Spot, level: Size }
@@ -48,6 +48,24 @@ pub fn Records.is_drawn_at(self, spot: Spot, level: Int) -> Bool {
 
 pub fn Records.result_for(self, find_number: Int) -> read LabResult? {
   @results.first_where(dated => dated.find_number == find_number)
+}
+
+pub fn Records.has_result_from(self, layer_number: Int) -> Bool {
+  @results.any(dated => dated.layer_number == layer_number)
+}
+
+// Only a drawing shows what a layer was.
+pub fn Records.kind_of(self, layer_number: Int) -> LayerKind? {
+  @drawings.first_where(drawing => drawing.layer.number == layer_number)?.layer.kind
+}
+
+// Each layer that the records mention, once.
+pub fn Records.layer_numbers(self) -> List<Int> {
+  claim every number in result { @is_drawn(number) or @has_result_from(number) }
+
+  var numbers = Set.of(@drawings.map(drawing => drawing.layer.number))
+  numbers.extend(@results.map(dated => dated.layer_number))
+  numbers.keys()
 }
 
 type Direction = down | up
