@@ -156,14 +156,30 @@ fn Past.uncover_mosaic(edit self) {
   @site.cut(@window, level + 1)
 }
 
-// The same seed always gives the same site.
-pub fn invent(seed: Int) -> Site {
-  var rng = random.new(seed), unused_numbers = List.filled_by(30, offset => 101 + offset)
+fn any_site(edit rng: Rng) -> Site {
+  var unused_numbers = List.filled_by(30, offset => 101 + offset)
   rng.shuffle(edit unused_numbers)
   villa_period: Period = if rng.chance(0.5) { :empire } else { :late_roman }
 
-  var past = Past { rng, site: Site.new(), unused_numbers, window: :a }
+  var past = Past { rng: random.new(rng.next()), site: Site.new(), unused_numbers, window: :a }
   for period in Period.all { past.live_through(period, period == villa_period) }
   past.uncover_mosaic()
   past.site
+}
+
+// Whether the finds at one spot pin the mosaic down to a century.
+fn dates_mosaic(stack: [Patch]) -> Bool {
+  level = stack.find_where(patch => patch.layer.kind == :mosaic) else return false
+  under = stack[..level].flat_map(patch => patch.finds)
+  over = stack[level + 1..].flat_map(patch => patch.finds).filter(find => find.kind.is_contemporary)
+  under.any(start => over.any(end => end.dating.latest - start.dating.earliest <= 100))
+}
+
+// The same seed always gives the same site. Sites whose mosaic can't be dated are passed over.
+pub fn invent(seed: Int) -> Site {
+  var rng = random.new(seed)
+  loop {
+    site = any_site(edit rng)
+    if site.stacks.any(stack => dates_mosaic(stack)) { return site }
+  }
 }

@@ -1,0 +1,108 @@
+// Plays whole games in a few styles, to check that good digging pays and that no style gets it all.
+import ./dig { Dig }
+import ./past
+import ./score
+import ./site { Spot }
+
+type Style =
+  | treasure_hunter  // sieves everything, and draws nothing
+  | plodder          // draws and sieves everything, one spot at a time
+  | thinker          // takes four spots down together, and sieves where a find shows
+
+fn work_down(edit dig: Dig, spot: Spot, draws: Bool) {
+  while dig.top(spot) is not none {
+    if draws and not dig.is_top_drawn(spot) { _ = dig.draw(spot) }
+    _ = dig.sieve(spot)
+    _ = dig.remove(spot)
+  }
+}
+
+fn work_across(edit dig: Dig, spots: [Spot]) {
+  while spots.filter(spot => dig.top(spot) is not none).max_by(spot => dig.top(spot)?.height else 0)
+      is some(spot) {
+    patch = copy dig.top(spot) else panic("it has a layer")
+    if not dig.is_top_drawn(spot) { _ = dig.draw(spot) }
+    if patch.finds.any(find => find.shows) { _ = dig.sieve(spot) }
+    _ = dig.remove(spot)
+  }
+}
+
+fn play(seed: Int, style: Style) -> Dig {
+  var dig = Dig(past.invent(seed))
+  {
+    match style {
+      :treasure_hunter => for spot in Spot.all { work_down(edit dig, spot, false) }
+      :plodder => for spot in Spot.all { work_down(edit dig, spot, true) }
+      :thinker => {
+        work_across(edit dig, [:b, :c, :d, :e])
+        work_across(edit dig, [:a, :f])
+      }
+    }
+  } catch :time_is_up {}
+
+  numbers = List.filled_by(dig.bags.size, at => at + 1)
+  for number in numbers.sorted_by(number => -dig.bags[number - 1].find.kind.price) {
+    if style == :thinker and has_like(dig, number) { continue }
+    _ = dig.date(number) catch :cannot_afford(_) {}
+  }
+
+  dig
+}
+
+fn has_like(dig: Dig, find_number: Int) -> Bool {
+  bag = dig.bags[find_number - 1]
+  dig.records.results.any(
+    dated => dated.layer_number == bag.layer.number and dated.kind == bag.find.kind
+  )
+}
+
+// The mean share of the perfect score, as a percentage.
+fn mean_share(style: Style) -> Int {
+  shares = List.filled_by(40, seed => {
+    dig = play(seed, style)
+    100 * score.total(dig.records) / score.perfect_total(dig.site)
+  })
+
+  shares.sum() / shares.size
+}
+
+test "recording beats treasure hunting, thought beats plodding, and time is short for all" {
+  (hunter, plodder, thinker) =
+    (mean_share(:treasure_hunter), mean_share(:plodder), mean_share(:thinker))
+  expect hunter + 15 <= plodder and plodder + 5 <= thinker and thinker <= 80
+}
+
+// Records one spot in full, and tries paying for each pair of its finds.
+fn can_date_mosaic(seed: Int, spot: Spot) -> Bool {
+  var dig = Dig(past.invent(seed))
+  work_down(edit dig, spot, true)
+  for second in 1..=dig.bags.size {
+    for first in 1..second {
+      var paid = copy dig
+      _ = paid.date(first)
+      _ = paid.date(second)
+      mosaic = paid.records.drawings.first_where(drawing => drawing.layer.kind == :mosaic)
+        else return false
+      range = paid.records.range(mosaic.layer.number)
+      if (range.earliest(), range.latest()) is (some(from), some(to)) and to - from <= 100 {
+        return true
+      }
+    }
+  }
+
+  false
+}
+
+test "the mosaic can always be dated to a century, within the days and the grant" (seed: Int) {
+  expect Spot.all.any(spot => can_date_mosaic(seed, spot))
+}
+
+test "ranges hold the true year, and nobody beats the perfect score" (seed: Int, style: Style) {
+  dig = play(seed, style)
+  for entry in score.findings(dig) {
+    year = dig.site.years[entry.number]
+    expect (entry.range.earliest() else year) <= year <= (entry.range.latest() else year)
+  }
+
+  expect score.total(dig.records) <= score.perfect_total(dig.site)
+}
