@@ -1,0 +1,71 @@
+// Reads a line of orders, such as "draw a, remove a b, date 3".
+import ./site { Spot }
+
+pub table Job | letter: Char {
+  draw        | 'd'
+  sieve       | 's'
+  remove      | 'r'
+}
+
+pub type Command = work(Job, Spot) | date(Int) | next | look | finds | notes | help | finish
+
+pub type Mistake =
+  | unknown_order(Text)
+  | needs_spot(order: Text)
+  | not_a_spot(Text)
+  | needs_find
+  | not_a_number(Text)
+  | takes_nothing(order: Text)
+
+table plain_command(word: Str) -> Command? {
+  "next" or "n"       => :next
+  "look" or "l"       => :look
+  "finds" or "f"      => :finds
+  "notes" or "report" => :notes
+  "help" or "?"       => :help
+  "finish" or "quit"  => :finish
+  else                => none
+}
+
+// A job's name, or the letters of several. The letters have to be in the order d, s, r, so that a
+// slip of the fingers can't remove a layer before it's recorded, or remove two.
+fn jobs_named(word: Str) -> List<Job>? {
+  if Job.from_name(word) is some(job) { return [job] }
+  jobs = Job.all.filter(job => word.chars.has(job.letter))
+  if jobs.map(job => "{job.letter}").join("") == word { jobs } else { none }
+}
+
+fn parse_order(order: Str, arguments: [Str]) -> List<Command> {
+  var commands = List<Command>()
+  if plain_command(order) is some(command) {
+    if not arguments.is_empty() { fail Mistake.takes_nothing(order) }
+    commands.push(command)
+  } else if order == "date" {
+    if arguments.is_empty() { fail Mistake.needs_find }
+    for word in arguments {
+      commands.push(:date(word.to_int() else fail Mistake.not_a_number(word)))
+    }
+  } else {
+    jobs = jobs_named(order) else fail Mistake.unknown_order(order)
+    if arguments.is_empty() { fail Mistake.needs_spot(order) }
+    for word in arguments {
+      spot = Spot.from_name(word) else fail Mistake.not_a_spot(word)
+      for job in jobs { commands.push(:work(job, spot)) }
+    }
+  }
+
+  commands
+}
+
+// A mistake anywhere fails the whole line, so that a mistyped "draw" isn't followed by its
+// "remove".
+pub fn parse(line: Str) -> List<Command> {
+  var commands = List<Command>()
+  lowered = line.lower_ascii()
+  for clause in lowered.split(',') {
+    words = clause.words().list()
+    if not words.is_empty() { commands.append(parse_order(words[0], words[1..])) }
+  }
+
+  commands
+}
