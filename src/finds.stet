@@ -4,9 +4,9 @@
 // than they are. The other kinds were made along with their layer, so they date it both ways.
 pub table FindKind | price: Int | is_contemporary: Bool | glimpse: Str {
   pottery          | 5          | false                 | "pottery"
-  coin             | 10         | false                 | "a glint of metal"
-  hearth           | 40         | true                  | "a hearth"
-  grain            | 50         | true                  | "charred grain"
+  coin             | 10         | false                 | "metal"
+  hearth           | 40         | true                  | "hearth"
+  grain            | 50         | true                  | "grain"
   skeleton         | 50         | true                  | "bones"
 }
 
