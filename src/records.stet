@@ -119,6 +119,8 @@ fn Records.neighbors(self, layer_number: Int, direction: Direction) -> List<Int>
     .map(drawing => drawing.layer.number)
 }
 
+pub fn Records.count_under(self, layer_number: Int) -> Int { @chain(layer_number, :down).size - 1 }
+
 // A layer is no older than any find in it or under it, and no newer than any contemporary find in
 // it or over it.
 pub fn Records.range(self, layer_number: Int) -> Range {

@@ -1,0 +1,106 @@
+// Words what the records prove, during the dig and at its end.
+import unicode
+import ./dig { Dig }
+import ./picture
+import ./records { LabResult, Range }
+import ./score { Entry }
+import ./site { Spot }
+
+fn dates(range: Range) -> Text {
+  match (range.earliest(), range.latest()) {
+    (some(earliest), some(latest)) => "{earliest} to {latest}"
+    (some(earliest), none) => "{earliest} or later"
+    (none, some(latest)) => "by {latest}"
+    (none, none) => "undated"
+  }
+}
+
+fn citation(dated: LabResult?) -> Text {
+  if dated is some(find) { "#{find.find_number} {find.dating.name}" } else { "-" }
+}
+
+// Oldest first, as far as the records can tell. Sorting by the true order would give it away.
+fn proved_history(dig: Dig) -> Text {
+  entries = score.findings(dig).sorted_by(
+    entry => (
+      entry.range.earliest() else Int.min_value(),
+      entry.range.latest() else Int.max_value(),
+      dig.records.count_under(entry.number),
+    )
+  )
+  if entries.is_empty() { return "Your records prove nothing.\n" }
+
+  var rows: List<List<Text>> = [["Layer", "Years AD", "Not before", "Not after", "Pts"]]
+  for entry in entries {
+    rows.push([
+      "{entry.number} {entry.kind?.name else "undrawn"}",
+      dates(entry.range),
+      citation(entry.range.start),
+      citation(entry.range.end),
+      "{entry.points()}",
+    ])
+  }
+
+  unicode.format_table(rows, [:left, :left, :left, :left, :right])
+}
+
+pub fn notes(dig: Dig) -> Text {
+  drawings = if dig.records.drawings.is_empty() { "" } else { picture.drawings(dig) + "\n" }
+  "{drawings}{proved_history(dig)}Score so far: {score.total(dig.records)}\n"
+}
+
+// What became of a layer that the records don't mention.
+fn fate(dig: Dig, number: Int) -> Text {
+  if dig.bags.any(bag => bag.layer.number == number) { return "finds undated" }
+  if Spot.all.any(spot => dig.remaining(spot).any(patch => patch.layer.number == number)) {
+    return "built over"
+  }
+
+  was_there = dig.site.stacks.any(stack => stack.any(patch => patch.layer.number == number))
+  if was_there { "DESTROYED" } else { "already gone" }
+}
+
+fn true_history(dig: Dig) -> Text {
+  entries = score.findings(dig)
+  var rows: List<List<Text>> = [["AD", "Layer", "What happened", "Your report"]]
+  for event in dig.site.events {
+    number = event.layer.number
+    verdict = match entries.first_where(entry => entry.number == number) {
+      some(entry) => dates(entry.range)
+      none => fate(dig, number)
+    }
+
+    rows.push(["{dig.site.years[number]}", "{number}", event.story, verdict])
+  }
+
+  unicode.format_table(rows, [:right])
+}
+
+fn mosaic_verdict(dig: Dig) -> Text {
+  entry = score.findings(dig).first_where(entry => entry.kind == :mosaic)
+    else return "Nobody drew the mosaic, and now nobody can."
+  "The mosaic was laid in AD {dig.site.years[entry.number]}. Your report says: {dates(entry.range)}."
+}
+
+table reception(percent: Int) -> Str {
+  0       => "The builders could have done as much."
+  1..=19  => "Your report goes into a drawer at the council."
+  20..=39 => "The parish newsletter gives you half a page."
+  40..=54 => "The county journal prints your report."
+  55..=69 => "The museum clears a gallery for your site."
+  else    => "Students will be set your report for a hundred years."
+}
+
+pub fn final_report(dig: Dig) -> Text {
+  points = score.total(dig.records)
+  perfect = score.perfect_total(dig.site)  // This is above 0, since every site has a mosaic.
+  percent = (100 * points).ceil_div(perfect)
+  sections: List<Text> = [
+    "THE FINAL REPORT\n",
+    "{picture.comparison(dig)}{picture.key()}\n",
+    "WHAT YOUR RECORDS PROVE\n{proved_history(dig)}",
+    "THE TRUE HISTORY\n{true_history(dig)}",
+    "{mosaic_verdict(dig)}\nScore: {points}, where endless time and money would get {perfect} ({percent}%).\n{reception(percent)}\n",
+  ]
+  sections.join("\n")
+}
