@@ -17,7 +17,7 @@ const coins: List<(Text, Int, Int)> = [
   ("Marcus Aurelius", 161, 180),
   ("Commodus", 180, 192),
   ("Severus", 193, 211),
-  ("Severus Alexander", 222, 235),
+  ("Elagabalus", 218, 222),
   ("Gordian III", 238, 244),
   ("Gallienus", 253, 268),
   ("Tetricus", 271, 274),
@@ -92,8 +92,7 @@ pub fn make_find(edit rng: Rng, kind: FindKind, year: Int) -> Find {
     }
     :hearth => measured(edit rng, "baked hearth", year, 10 * rng.between(4, 7))
     :grain => measured(edit rng, "charred {pick(edit rng, crops)}", year, 10 * rng.between(4, 9))
-    :skeleton =>
-      measured(edit rng, "buried {pick(edit rng, animals)}", year, 10 * rng.between(5, 9))
+    :bones => measured(edit rng, "buried {pick(edit rng, animals)}", year, 10 * rng.between(5, 9))
   }
 
   Find { kind, dating, shows: kind == :hearth or rng.chance(0.6) }

@@ -43,7 +43,7 @@ fn parse_order(order: Str, arguments: [Str]) -> List<Command> {
   } else if order == "date" {
     if arguments.is_empty() { fail Mistake.needs_find }
     for word in arguments {
-      commands.push(:date(word.to_int() else fail Mistake.not_a_number(word)))
+      commands.push(:date(word.trim_prefix("#").to_int() else fail Mistake.not_a_number(word)))
     }
   } else {
     jobs = jobs_named(order) else fail Mistake.unknown_order(order)

@@ -1,7 +1,7 @@
 expect parse("draw a") == [:work(:draw, :a)]
 expect parse("  REMOVE A\tf ") == [:work(:remove, :a), :work(:remove, :f)]
 expect parse("d d") == [:work(:draw, :d)]
-expect parse("sieve c,date 2 10, next") == [:work(:sieve, :c), :date(2), :date(10), :next]
+expect parse("sieve c,date 2 #10, next") == [:work(:sieve, :c), :date(2), :date(10), :next]
 expect parse(" , ") == []
 
 test "letters give several jobs at each spot in turn" {

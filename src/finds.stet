@@ -7,7 +7,7 @@ pub table FindKind | price: Int | is_contemporary: Bool | glimpse: Str {
   coin             | 10         | false                 | "metal"
   hearth           | 40         | true                  | "hearth"
   grain            | 50         | true                  | "grain"
-  skeleton         | 50         | true                  | "bones"
+  bones            | 50         | true                  | "bones"
 }
 
 // What the lab says of a find: it was made in one of these years.

@@ -20,21 +20,21 @@ const happenings: List<Happening> = [:dump, :dump, :pit, :pit, :new_floor]
 const refuse: List<Text> = ["Oyster shells", "Ashes", "Kitchen scraps", "Broken tiles", "Slops"]
 const pits: List<Text> = ["A cesspit", "A well", "A storage pit", "A clay pit"]
 const floors: List<Text> = ["clay", "chalk", "flagstone", "gravel"]
-const mosaics: List<Text> = ["dolphins", "Orpheus", "the four seasons", "Medusa", "a chariot race"]
+const mosaics: List<Text> = ["dolphins", "Orpheus", "the seasons", "Medusa", "a chariot race"]
 
 // The chance that one spot of a layer holds a find of each kind.
 table chance(layer: LayerKind, find: FindKind) -> F64 {
-  :rubbish | :pottery  => 0.6
-  :rubbish | :coin     => 0.45
-  :pit     | :pottery  => 0.5
-  :pit     | :coin     => 0.3
-  :pit     | :skeleton => 0.6
-  :floor   | :pottery  => 0.15
-  :floor   | :coin     => 0.2
-  :floor   | :hearth   => 0.15
-  :fire    | :pottery  => 0.15
-  :fire    | :grain    => 0.4
-  _        | _         => 0.0
+  :rubbish | :pottery => 0.6
+  :rubbish | :coin    => 0.45
+  :pit     | :pottery => 0.5
+  :pit     | :coin    => 0.3
+  :pit     | :bones   => 0.6
+  :floor   | :pottery => 0.15
+  :floor   | :coin    => 0.2
+  :floor   | :hearth  => 0.15
+  :fire    | :pottery => 0.15
+  :fire    | :grain   => 0.4
+  _        | _        => 0.0
 }
 
 // A site whose history is being made.

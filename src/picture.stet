@@ -56,6 +56,11 @@ fn across(width: Int, text: fn(Spot) -> Text) -> Text {
 
 fn joined(lines: [Text]) -> Text { lines.map(line => "{line.trim_end()}\n").join("") }
 
+// The finds that show on a patch's surface.
+pub fn glimpses(patch: Patch) -> List<Text> {
+  patch.finds.filter(find => find.shows).map(find => "*{find.kind.glimpse}*")
+}
+
 // What's known of the top layer at a spot, a few words to a line.
 fn caption(dig: Dig, spot: Spot) -> List<Text> {
   patch = dig.top(spot) else return ["[{spot.letter}]", "bedrock"]

@@ -62,7 +62,7 @@ test "each range is the narrowest that the records support" (
   var low = List.filled(5, -1), high = List.filled(5, 999)
   for (number, kind, from, width) in finds {
     low[number] = max(low[number], Int(from))
-    if kind is :hearth | :grain | :skeleton { high[number] = min(high[number], Int(from) + width) }
+    if kind is :hearth | :grain | :bones { high[number] = min(high[number], Int(from) + width) }
   }
 
   for _ in 0..5 {

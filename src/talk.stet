@@ -1,0 +1,174 @@
+// Carries out each line that the player types, and words the answer.
+import unicode
+import ./commands { Command, Mistake }
+import ./dig { Dig, Refusal, days, diggers, grant }
+import ./picture
+import ./report
+import ./score
+import ./site { Layer, Spot }
+
+const orders_and_evidence: Str = embed "help.txt"
+
+fn help() -> Text {
+  tiers = score.date_points.map(((width, points)) => "{points} within {width}").join(", ")
+  """
+    {orders_and_evidence}
+    SCORE
+    A layer earns {score.drawing_points} for being drawn, and more for a range with two ends:
+    {tiers} years.
+    The mosaic, once it's drawn, counts {score.mosaic_factor} times.
+
+    """
+}
+
+fn named(layer: Layer) -> Text { "{layer.kind.name} {layer.number}" }
+
+fn status(dig: Dig) -> Text {
+  if dig.is_over() {
+    "The builders are back. You have £{dig.money}: \"date\" any last finds, then \"finish\".\n"
+  } else {
+    free = dig.free_diggers().with_noun("digger", "diggers")
+    "Day {dig.day()} of {days}. {free} free, £{dig.money}. Your orders?\n"
+  }
+}
+
+pub fn opening(dig: Dig) -> Text {
+  """
+    DIG BEFORE THE BUILDERS
+
+    The builders' machine has struck a mosaic. You have {days} days, {diggers} diggers and £{grant}
+    before the concrete is poured. Digging destroys what it digs, and only the
+    history that your records can prove will count.
+
+    {help()}
+    {picture.trench(dig)}
+    {status(dig)}
+    """
+}
+
+fn find_list(dig: Dig) -> Text {
+  if dig.bags.is_empty() {
+    return "You have no finds yet. Sieve a layer to look for some.\n"
+  }
+
+  var rows: List<List<Text>> = [["Find", "From", "What", "Made AD"]]
+  for at, bag in dig.bags {
+    (what, made) = match dig.records.result_for(at + 1) {
+      some(dated) => (dated.dating.name, "{dated.dating.earliest} to {dated.dating.latest}")
+      none => (Text(bag.find.kind.name), "£{bag.find.kind.price} to date")
+    }
+
+    rows.push(["#{at + 1}", "{named(bag.layer)} at {bag.spot.letter}", what, made])
+  }
+
+  unicode.format_table(rows, [:right])
+}
+
+fn draw(edit dig: Dig, spot: Spot) -> Text {
+  spots = dig.draw(spot)
+  layer = dig.top(spot)?.layer else panic("it was just drawn")
+  "Drew {named(layer)} at {spots.map(each => each.letter).join(", ")}.\n"
+}
+
+fn sieve(edit dig: Dig, spot: Spot) -> Text {
+  count = dig.sieve(spot)
+  layer = dig.top(spot)?.layer else panic("it was just sieved")
+  found = List.filled_by(count, offset => {
+    at = dig.bags.size - count + offset
+    kind = dig.bags[at].find.kind
+    "#{at + 1} {kind.name} (£{kind.price})"
+  })
+
+  haul = if count == 0 { "nothing" } else { found.join(", ") }
+  "Sieved {named(layer)} at {spot.letter}: {haul}.\n"
+}
+
+fn remove(edit dig: Dig, spot: Spot) -> Text {
+  was_drawn = dig.is_top_drawn(spot)
+  layer = dig.remove(spot)
+  below = if dig.top(spot) is some(patch) {
+    ([named(patch.layer)] + picture.glimpses(patch)).join(" ")
+  } else {
+    "bedrock"
+  }
+
+  warning = if was_drawn { "" } else { ", undrawn" }
+  "Removed {named(layer)} at {spot.letter}{warning}. Under it is {below}.\n"
+}
+
+fn date(edit dig: Dig, find_number: Int) -> Text {
+  dated = dig.date(find_number)
+  layer = dig.bags[find_number - 1].layer
+  made = "AD {dated.dating.earliest} to {dated.dating.latest}"
+  points = score.total(dig.records)
+  "#{find_number}, from {named(layer)}: {dated.dating.name}, {made}. Score: {points}.\n"
+}
+
+fn carry_out(edit dig: Dig, command: Command) -> Text {
+  match command {
+    :work(:draw, spot) => draw(edit dig, spot)
+    :work(:sieve, spot) => sieve(edit dig, spot)
+    :work(:remove, spot) => remove(edit dig, spot)
+    :date(find_number) => date(edit dig, find_number)
+    :next => {
+      dig.end_day()
+      "The diggers go home.\n"
+    }
+    :look => picture.trench(dig)
+    :finds => find_list(dig)
+    :notes => report.notes(dig)
+    :help => help()
+    :finish => ""
+  }
+}
+
+fn explain_refusal(refusal: Refusal) -> Text {
+  match refusal {
+    :time_is_up => "Your {days} days are up."
+    :bedrock(spot) => "There's only bedrock at {spot.letter}."
+    :already_drawn(spot) => "The top layer at {spot.letter} is already drawn."
+    :already_sieved(spot) => "The top layer at {spot.letter} is already sieved."
+    :no_such_find(number) => "There's no find #{number}."
+    :already_dated(number) => "Find #{number} is already dated."
+    :cannot_afford(price) => "The lab wants £{price}, and you don't have it."
+  }
+}
+
+fn explain_mistake(mistake: Mistake) -> Text {
+  match mistake {
+    :unknown_order(word) => "\"{word}\" isn't an order. Try \"help\"."
+    :needs_spot(order) => "Say where, as in \"{order} a\"."
+    :not_a_spot(word) => "\"{word}\" isn't a spot. They're A to F, and a comma goes between orders."
+    :needs_find => "Say which find, as in \"date 1\"."
+    :not_a_number(word) => "\"{word}\" isn't the number of a find."
+    :takes_nothing(order) => "Nothing goes after \"{order}\"."
+  }
+}
+
+pub data Answer { text: Text, is_finished: Bool = false }
+
+pub fn answer(edit dig: Dig, line: Str) -> Answer {
+  orders = commands.parse(line) catch mistake {
+    return Answer { text: "{explain_mistake(mistake)} Nothing was done.\n{status(dig)}" }
+  }
+
+  first_day = dig.day()
+  var text = ""
+  for at, command in orders {
+    if command == :finish { return Answer { text, is_finished: true } }
+    text += carry_out(edit dig, command) catch refusal {
+      text += "{explain_refusal(refusal)}\n"
+
+      // Where the work was done before, the orders that follow still make sense.
+      if refusal is :already_drawn(_) | :already_sieved(_) | :already_dated(_) { continue }
+      if at + 1 < orders.size { text += "The rest of the line was skipped.\n" }
+      break
+    }
+  }
+
+  if dig.day() != first_day {
+    text += "\n{if dig.is_over() { find_list(dig) } else { picture.trench(dig) }}\n"
+  }
+
+  Answer { text: text + status(dig) }
+}

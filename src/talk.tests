@@ -1,0 +1,74 @@
+import ./fixtures { small_site }
+import ./past
+
+fn say(edit dig: Dig, line: Str) -> List<Text> {
+  answer(edit dig, line).text.lines().map(each => Text(each))
+}
+
+test "each job says what it did" {
+  var dig = Dig(small_site())
+  expect say(edit dig, "ds b") == [
+    "Drew fire 104 at B, C.",
+    "Sieved fire 104 at B: #1 grain (£50).",
+    "Day 1 of 30. 1 digger free, £300. Your orders?",
+  ]
+  expect say(edit dig, "finds, date 1, finds") == [
+    "Find  From           What   Made AD",
+    "  #1  fire 104 at B  grain  £50 to date",
+    "#1, from fire 104: charred barley, AD 320 to 360. Score: 11.",
+    "Find  From           What            Made AD",
+    "  #1  fire 104 at B  charred barley  320 to 360",
+    "Day 1 of 30. 1 digger free, £250. Your orders?",
+  ]
+
+  // The day's last job brings the next morning's picture.
+  lines = say(edit dig, "remove a")
+  expect lines[0] == "Removed mosaic 102 at A, undrawn. Under it is rubbish 103 *metal*."
+  expect lines.any(line => line.contains("[A]"))
+  expect lines.last() == "Day 2 of 30. 3 diggers free, £250. Your orders?"
+}
+
+test "a mistyped line does nothing" {
+  var dig = Dig(small_site())
+  expect say(edit dig, "remove b, darw b") == [
+    "\"darw\" isn't an order. Try \"help\". Nothing was done.",
+    "Day 1 of 30. 3 diggers free, £300. Your orders?",
+  ]
+}
+
+test "a refusal stops the line, unless the work was already done" {
+  var dig = Dig(small_site())
+  expect say(edit dig, "draw d, remove b") == [
+    "There's only bedrock at D.",
+    "The rest of the line was skipped.",
+    "Day 1 of 30. 3 diggers free, £300. Your orders?",
+  ]
+  expect say(edit dig, "draw b, dr c").first_items(3) == [
+    "Drew fire 104 at B, C.",
+    "The top layer at C is already drawn.",
+    "Removed fire 104 at C. Under it is mosaic 102.",
+  ]
+}
+
+test "after the last day, finds can still be dated" {
+  var dig = Dig(small_site())
+  expect say(edit dig, "sieve b" + ", next".repeat(30)).last()
+    == "The builders are back. You have £300: \"date\" any last finds, then \"finish\"."
+  expect say(edit dig, "remove b")[0] == "Your 30 days are up."
+  expect answer(edit dig, "date 1, finish").is_finished and dig.money == 250
+}
+
+test "the opening fits a terminal" {
+  expect opening(Dig(small_site())).lines().all(line => line.char_count() <= 80)
+}
+
+test "any orders can be given, and a report written" (seed: Int, orders: List<Command>) {
+  var dig = Dig(past.invent(seed))
+  for command in orders {
+    before = copy dig
+    _ = carry_out(edit dig, command) catch _ { expect dig.records == before.records }
+    expect score.total(dig.records) >= score.total(before.records)
+  }
+
+  expect report.final_report(dig).lines().all(line => line.char_count() <= 80)
+}
