@@ -42,7 +42,7 @@ type Past {
   rng: Rng,
   site: Site,
   unused_numbers: List<Int>,  // shuffled, so that a layer's number gives nothing away
-  window: Spot,               // where the builders will uncover the mosaic
+  window: Spot? = none,       // where the builders will uncover the mosaic, once there is one
 }
 
 // A run of neighboring spots, from `low` to `high` wide.
@@ -151,9 +151,10 @@ fn Past.live_through(edit self, period: Period, is_villa: Bool) {
 
 // The builders' machine takes off all that covers the mosaic at one spot.
 fn Past.uncover_mosaic(edit self) {
-  level = @site.stack(@window).find_where(patch => patch.layer.kind == :mosaic)
+  window = @window else panic("every site has a villa")
+  level = @site.stack(window).find_where(patch => patch.layer.kind == :mosaic)
     else panic("no pit is sunk at the window")
-  @site.cut(@window, level + 1)
+  @site.cut(window, level + 1)
 }
 
 fn any_site(edit rng: Rng) -> Site {
@@ -161,7 +162,7 @@ fn any_site(edit rng: Rng) -> Site {
   rng.shuffle(edit unused_numbers)
   villa_period: Period = if rng.chance(0.5) { :empire } else { :late_roman }
 
-  var past = Past { rng: random.new(rng.next()), site: Site.new(), unused_numbers, window: :a }
+  var past = Past { rng: random.new(rng.next()), site: Site.new(), unused_numbers }
   for period in Period.all { past.live_through(period, period == villa_period) }
   past.uncover_mosaic()
   past.site

@@ -20,3 +20,14 @@ test "a seed gives its own site, and the same one each time" {
 test "the past is made of floors, pits, fires and rubbish" {
   expect LayerKind.all.all(kind => invent(1).events.any(event => event.layer.kind == kind))
 }
+
+test "an early pit may be at any spot" {
+  sites = List.filled_by(100, seed => invent(seed))
+  for spot in Spot.all {
+    expect sites.any(
+      site => site.stack(spot).any(
+        patch => patch.layer.kind == :pit and site.years[patch.layer.number] < Period.empire.from
+      )
+    )
+  }
+}
