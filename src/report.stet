@@ -79,7 +79,8 @@ fn true_history(dig: Dig) -> Text {
 fn mosaic_verdict(dig: Dig) -> Text {
   entry = score.findings(dig).first_where(entry => entry.kind == :mosaic)
     else return "Nobody drew the mosaic, and now nobody can."
-  "The mosaic was laid in AD {dig.site.years[entry.number]}. Your report says: {dates(entry.range)}."
+  year = dig.site.years[entry.number]
+  "The mosaic was laid in AD {year}. Your report says: {dates(entry.range)}."
 }
 
 table reception(percent: Int) -> Str {
@@ -95,12 +96,13 @@ pub fn final_report(dig: Dig) -> Text {
   points = score.total(dig.records)
   perfect = score.perfect_total(dig.site)  // This is above 0, since every site has a mosaic.
   percent = (100 * points).ceil_div(perfect)
+  tally = "Score: {points}, where endless time and money would get {perfect} ({percent}%)."
   sections: List<Text> = [
     "THE FINAL REPORT\n",
     "{picture.comparison(dig)}{picture.key()}\n",
     "WHAT YOUR RECORDS PROVE\n{proved_history(dig)}",
     "THE TRUE HISTORY\n{true_history(dig)}",
-    "{mosaic_verdict(dig)}\nScore: {points}, where endless time and money would get {perfect} ({percent}%).\n{reception(percent)}\n",
+    "{mosaic_verdict(dig)}\n{tally}\n{reception(percent)}\n",
   ]
   sections.join("\n")
 }
