@@ -15,3 +15,19 @@ The brief is short, so these were decided here.
 4. Every date range in the report contains the true year.
 5. I get thirty days and one grant, no more, and an order that's refused costs me nothing.
 6. Every site has a mosaic showing on the first day, and my records can get it dated.
+
+## Other rules
+The game's `help` gives the orders, the kinds of evidence and the points.
+- A day ends by itself once all three diggers have a job, and a line of orders may run on into the
+  next day.
+- A lab result comes at once. Finds can still be dated after day 30, until `finish`.
+- A bagged find proves nothing until it's dated. A dated one dates its own layer even if that was
+  never drawn, but no other.
+- A layer may be of the same year as the one under it, for all that the records show.
+- A line with a mistake in it does nothing. A refused order skips the rest of its line, unless it
+  was refused because that work was already done.
+- The end of the input ends the dig, as `finish` does. A game isn't saved.
+- Layer numbers are shuffled, and the notes are sorted by what's proved, so neither gives away the
+  true order.
+- On every site, the finds at some one spot can date the mosaic to within 100 years.
+- The closing percentage compares the score with that for drawing and dating everything, rounded up.
