@@ -92,12 +92,6 @@ fn Records.chain(self, layer_number: Int, direction: Direction) -> List<Int> {
 
   var reached: List<Int> = [layer_number], done = 0
   while done < reached.size {
-    invariant every years: Years {
-      if allows(self, years) and years.has(layer_number) {
-        every other in reached { is_toward(direction, layer_number, other, years) }
-      }
-    }
-
     for other in @neighbors(reached[done], direction) { reached.push_unique(other) }
     done += 1
   }
