@@ -20,6 +20,7 @@ The brief is short, so these were decided here.
 The game's `help` gives the orders, the kinds of evidence and the points.
 - A day ends by itself once all three diggers have a job, and a line of orders may run on into the
   next day.
+- Dating costs £5 for pottery, £10 for a coin, £40 for a hearth, and £50 for grain or bones.
 - A lab result comes at once. Finds can still be dated after day 30, until `finish`.
 - A bagged find proves nothing until it's dated. A dated one dates its own layer even if that was
   never drawn, but no other.

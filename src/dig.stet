@@ -35,8 +35,11 @@ pub type Dig {
   claim every at in 0..@left.size { @left[at] <= @site.stacks[at].size }
 
   // There are thirty days and one grant, and every date was paid for.
-  claim 0 <= @shifts_used <= all_shifts
-  claim @money >= 0 and @money + @records.results.sum(dated => dated.kind.price) == grant
+  claim 0 <= @shifts_used <= 30 * 3
+  claim @money >= 0 and @money + @records.results.sum(dated => dated.kind.price) == 300
+
+  // No find is paid for twice.
+  claim @records.results.all_distinct(dated => dated.find_number)
 
   // The records are true.
   claim every drawing in @records.drawings { is_true_of(drawing, @site) }
@@ -88,6 +91,12 @@ spec fn is_true_of(drawing: Drawing, site: Site) -> Bool {
 }
 
 pub fn Dig.new(take site: Site) -> Dig {
+  // The dig starts on the first morning, with all of the site in the ground and nothing saved.
+  claim result.day() == 1 and result.free_diggers() == 3
+  claim identical(result.site, site)
+  claim every spot: Spot { result.remaining(spot) == site.stack(spot) }
+  claim result.records == Records {} and result.bags.is_empty()
+
   left: List<Size> = site.stacks.map(stack => stack.size)
   Dig { site, left }
 }
@@ -107,7 +116,11 @@ pub fn Dig.day(self) -> Int { @shifts_used / diggers + 1 }
 
 pub fn Dig.free_diggers(self) -> Int { diggers - @shifts_used % diggers }
 
-pub fn Dig.is_over(self) -> Bool { @shifts_used == all_shifts }
+pub fn Dig.is_over(self) -> Bool {
+  claim result == (@day() > 30)
+
+  @shifts_used == all_shifts
+}
 
 // The layer that a digger who's sent to a spot would work on.
 fn Dig.workface(self, spot: Spot) -> Patch {
@@ -179,7 +192,19 @@ fn lab_result(find_number: Int, bag: Bag) -> LabResult {
 
 // Pays the lab to date a find. This takes no digger, and can be done after the last day.
 pub fn Dig.date(edit self, find_number: Int) -> LabResult {
+  // Any bagged find can be dated once, by a player who has the price.
+  claim succeeds
+    == (1 <= find_number <= @bags.size
+      and not (old @records.results).any(dated => dated.find_number == find_number)
+      and @bags[find_number - 1].find.kind.price <= old @money)
   claim if fails { identical(self, old self) }
+
+  // What's paid for goes into the records, and nothing else does.
+  claim if succeeds {
+    result.find_number == find_number and @records.results == old @records.results + [result]
+  }
+
+  claim @records.drawings == old @records.drawings and @bags == old @bags
   claim @left == old @left and @shifts_used == old @shifts_used
 
   if not 1 <= find_number <= @bags.size { fail Refusal.no_such_find(find_number) }
@@ -194,8 +219,10 @@ pub fn Dig.date(edit self, find_number: Int) -> LabResult {
 
 // Sends home any diggers who have no job today.
 pub fn Dig.end_day(edit self) {
+  claim fails == (old self).is_over()
   claim if fails { identical(self, old self) } else { @day() == (old self).day() + 1 }
-  claim @left == old @left
+  claim if succeeds { @free_diggers() == 3 }
+  claim @left == old @left and @records == old @records and @bags == old @bags
 
   if @is_over() { fail Refusal.time_is_up }
   @shifts_used += @free_diggers()

@@ -10,6 +10,18 @@ pub table FindKind | price: Int | is_contemporary: Bool | glimpse: Str {
   bones            | 50         | true                  | "bones"
 }
 
+// The other claims read these columns, so they'd follow a slip in the table. These two don't.
+claim every kind: FindKind { kind.is_contemporary == (kind is :hearth | :grain | :bones) }
+
+claim every kind: FindKind {
+  kind.price == match kind {
+    :pottery => 5
+    :coin => 10
+    :hearth => 40
+    :grain | :bones => 50
+  }
+}
+
 // What the lab says of a find: it was made in one of these years.
 pub data Dating { name: Text, earliest: Int, latest: Int }
 
