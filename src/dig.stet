@@ -11,7 +11,13 @@ pub const grant = 300
 const all_shifts = days * diggers
 
 // A find that has been sieved out. Finds are numbered from 1, in the order they were bagged.
-pub data Bag { layer: Layer, spot: Spot, find: Find }
+pub data Bag {
+  layer: Layer,
+  spot: Spot,
+  level: Size,
+  position: Size,  // among the finds of its patch, which tells two that look alike apart
+  find: Find,
+}
 
 pub type Refusal =
   | time_is_up
@@ -48,12 +54,21 @@ pub type Dig {
   }
   claim allows(@records, @site.years)
 
+  // Each bag holds a find of its own, so none is bagged twice.
+  claim @bags.all_distinct(bag => (bag.spot, bag.level, bag.position))
+  claim every bag in @bags { was_in(bag, @site) and @sieved.has((bag.spot, bag.level)) }
+
   // The past doesn't change, what's removed doesn't come back, and time doesn't run backward.
   claim every method {
     identical(@site, old @site) and @shifts_used >= old @shifts_used
   }
   claim every method {
     every at in 0..@left.size { @left[at] <= (old @left)[at] }
+  }
+
+  // No layer is removed without a digger.
+  claim every method {
+    (old @left).sum() - @left.sum() <= @shifts_used - old @shifts_used
   }
 
   // Nothing that has been saved is lost.
@@ -90,6 +105,12 @@ spec fn is_true_of(drawing: Drawing, site: Site) -> Bool {
   site.stack(drawing.spot).get(drawing.level) is some(patch) and patch.layer == drawing.layer
 }
 
+spec fn was_in(bag: Bag, site: Site) -> Bool {
+  site.stack(bag.spot).get(bag.level) is some(patch)
+    and patch.layer == bag.layer
+    and patch.finds.get(bag.position) == bag.find
+}
+
 pub fn Dig.new(take site: Site) -> Dig {
   // The dig starts on the first morning, with all of the site in the ground and nothing saved.
   claim result.day() == 1 and result.free_diggers() == 3
@@ -102,9 +123,24 @@ pub fn Dig.new(take site: Site) -> Dig {
 }
 
 // The layers still in the ground at a spot, from the bottom up.
-pub fn Dig.remaining(self, spot: Spot) -> [Patch] { @site.stack(spot)[..@left[Int(spot)]] }
+pub fn Dig.remaining(self, spot: Spot) -> [Patch] {
+  claim result.size == @left[Int(spot)]
+  claim every level, patch in result { patch == @site.stacks[Int(spot)][level] }
 
-pub fn Dig.top(self, spot: Spot) -> read Patch? { @remaining(spot).last() }
+  @site.stack(spot)[..@left[Int(spot)]]
+}
+
+pub fn Dig.top(self, spot: Spot) -> read Patch? {
+  // No layer that's still at this spot is later than it.
+  claim (result is none) == (@left[Int(spot)] == 0)
+  claim if result is some(top) {
+    every patch in @remaining(spot) {
+      @site.years[patch.layer.number] <= @site.years[top.layer.number]
+    }
+  }
+
+  @remaining(spot).last()
+}
 
 fn Dig.top_level(self, spot: Spot) -> Int { @left[Int(spot)] - 1 }
 
@@ -155,7 +191,25 @@ pub fn Dig.remove(edit self, spot: Spot) -> Layer {
 // Draws the top layer at a spot, and wherever else it's uncovered. Returns the spots that are new.
 pub fn Dig.draw(edit self, spot: Spot) -> List<Spot> {
   claim if fails { identical(self, old self) } else { @shifts_used == old @shifts_used + 1 }
-  claim @left == old @left
+  claim @left == old @left and @bags == old @bags and @records.results == old @records.results
+
+  // An uncovered layer can be drawn while there's time, and then it's on record wherever it shows.
+  claim if not (old self).is_over()
+      and @top(spot) is not none
+      and not (old self).is_top_drawn(spot) {
+    succeeds
+  }
+
+  claim if succeeds {
+    every other: Spot {
+      if @top(other)?.layer == @top(spot)?.layer { @is_top_drawn(other) }
+    }
+  }
+
+  // No other layer gets drawn along with it.
+  claim every drawing in @records.drawings[(old @records.drawings).size..] {
+    @top(spot)?.layer == drawing.layer
+  }
 
   layer = @workface(spot).layer
   spots = Spot.all.filter(other => @top(other)?.layer == layer and not @is_top_drawn(other))
@@ -169,14 +223,37 @@ pub fn Dig.draw(edit self, spot: Spot) -> List<Spot> {
 
 // Bags the finds in the top layer at a spot, and returns how many there were.
 pub fn Dig.sieve(edit self, spot: Spot) -> Size {
+  claim fails == ((old self).is_over() or @top(spot) is none or (old self).is_top_sieved(spot))
   claim if fails { identical(self, old self) } else { @shifts_used == old @shifts_used + 1 }
-  claim @left == old @left
+  claim @left == old @left and @records == old @records
+
+  // It bags all the finds there, even those that don't show, and marks that one patch as sieved.
+  claim if succeeds {
+    @top(spot) is some(patch)
+      and result == patch.finds.size
+      and @bags.size == (old @bags).size + result
+      and every at, find in patch.finds { @bags[(old @bags).size + at].find == find }
+  }
+
+  claim if succeeds {
+    every place: (Spot, Int) {
+      @sieved.has(place) == ((old @sieved).has(place) or place == (spot, @top_level(spot)))
+    }
+  }
 
   patch = @workface(spot)
   if @is_top_sieved(spot) { fail Refusal.already_sieved(spot) }
 
-  @sieved.add((spot, @top_level(spot)))
-  @bags.append(patch.finds.map(find => Bag { layer: patch.layer, spot, find }))
+  level = @top_level(spot)
+  @sieved.add((spot, level))
+  @bags.append(List.filled_by(patch.finds.size, position => Bag {
+    layer: patch.layer,
+    spot,
+    level,
+    position,
+    find: patch.finds[position],
+  }))
+
   @shifts_used += 1
   patch.finds.size
 }
