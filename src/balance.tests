@@ -99,7 +99,7 @@ test "the mosaic can always be dated to a century, within the days and the grant
 
 test "ranges hold the true year, and nobody beats the perfect score" (seed: Int, style: Style) {
   dig = play(seed, style)
-  for entry in score.findings(dig) {
+  for entry in score.findings(dig.records) {
     year = dig.site.years[entry.number]
     expect (entry.range.earliest() else year) <= year <= (entry.range.latest() else year)
   }

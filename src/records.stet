@@ -16,6 +16,13 @@ pub data Range { start: LabResult?, end: LabResult? }
 pub fn Range.earliest(self) -> Int? { @start?.dating.earliest }
 pub fn Range.latest(self) -> Int? { @end?.dating.latest }
 
+// The ends that are printed are the ones that the claims are about.
+claim every range: Range {
+  every year: Int {
+    is_within(year, range) == ((range.earliest() else year) <= year <= (range.latest() else year))
+  }
+}
+
 pub spec fn is_within(year: Int, range: Range) -> Bool {
   (if range.start is some(start) { start.dating.earliest <= year })
     and (if range.end is some(end) { year <= end.dating.latest })
@@ -62,6 +69,9 @@ pub fn Records.kind_of(self, layer_number: Int) -> LayerKind? {
 // Each layer that the records mention, once.
 pub fn Records.layer_numbers(self) -> List<Int> {
   claim every number in result { @is_drawn(number) or @has_result_from(number) }
+  claim every drawing in @drawings { result.has(drawing.layer.number) }
+  claim every dated in @results { result.has(dated.layer_number) }
+  claim result.all_distinct(number => number)
 
   var numbers = Set.of(@drawings.map(drawing => drawing.layer.number))
   numbers.extend(@results.map(dated => dated.layer_number))

@@ -21,7 +21,7 @@ fn citation(dated: LabResult?) -> Text {
 
 // Oldest first, as far as the records can tell. Sorting by the true order would give it away.
 fn proved_history(dig: Dig) -> Text {
-  entries = score.findings(dig).sorted_by(
+  entries = score.findings(dig.records).sorted_by(
     entry => (
       entry.range.earliest() else Int.min_value(),
       entry.range.latest() else Int.max_value(),
@@ -61,7 +61,7 @@ fn fate(dig: Dig, number: Int) -> Text {
 }
 
 fn true_history(dig: Dig) -> Text {
-  entries = score.findings(dig)
+  entries = score.findings(dig.records)
   var rows: List<List<Text>> = [["AD", "Layer", "What happened", "Your report"]]
   for event in dig.site.events {
     number = event.layer.number
@@ -77,7 +77,7 @@ fn true_history(dig: Dig) -> Text {
 }
 
 fn mosaic_verdict(dig: Dig) -> Text {
-  entry = score.findings(dig).first_where(entry => entry.kind == :mosaic)
+  entry = score.findings(dig.records).first_where(entry => entry.kind == :mosaic)
     else return "Nobody drew the mosaic, and now nobody can."
   year = dig.site.years[entry.number]
   "The mosaic was laid in AD {year}. Your report says: {dates(entry.range)}."

@@ -1,7 +1,7 @@
 // Scores the history that a set of records supports.
 import ./dig { Dig }
 import ./records { Drawing, LabResult, Range, Records, allows, is_within }
-import ./site { LayerKind, Site, Spot, Years }
+import ./site { Layer, LayerKind, Site, Spot, Years }
 
 pub const drawing_points = 1
 pub const mosaic_factor = 3
@@ -27,12 +27,29 @@ pub fn Entry.points(self) -> Int {
   (for_drawing + range_points(@range)) * if @kind == :mosaic { mosaic_factor } else { 1 }
 }
 
-// One entry for each layer that was drawn or had a find dated.
-fn entries(records: Records) -> List<Entry> {
-  claim every entry in result {
-    records.is_drawn(entry.number) or records.has_result_from(entry.number)
+// The history that the records prove. The notes, the report and the score all come from here.
+pub fn findings(records: Records) -> List<Entry> {
+  // Every layer that was drawn or had a find dated is there, once, and no other is.
+  claim every drawing in records.drawings {
+    result.any(entry => entry.number == drawing.layer.number and entry.kind is not none)
   }
 
+  claim every dated in records.results { result.any(entry => entry.number == dated.layer_number) }
+  claim result.all_distinct(entry => entry.number)
+  claim every entry in result {
+    records.drawings.any(drawing => drawing.layer.number == entry.number)
+      or records.results.any(dated => dated.layer_number == entry.number)
+  }
+
+  // Only a drawing says what a layer was.
+  claim every entry in result {
+    if entry.kind is some(kind) {
+      records.drawings.any(drawing => drawing.layer == Layer { number: entry.number, kind })
+    }
+  }
+
+  // Each range follows from the records: no history that they allow falls outside it.
+  claim every entry in result { entry.range == records.range(entry.number) }
   claim every years: Years {
     if allows(records, years) {
       every entry in result {
@@ -45,20 +62,13 @@ fn entries(records: Records) -> List<Entry> {
     .map(number => Entry { number, kind: records.kind_of(number), range: records.range(number) })
 }
 
-// The history that a dig has proved so far. The notes and the report take their ranges from here.
-pub fn findings(dig: Dig) -> List<Entry> {
-  // Every range contains the true year.
-  claim every entry in result { is_within(dig.site.years[entry.number], entry.range) }
-
-  // Only recorded layers count.
-  claim every entry in result {
-    dig.records.is_drawn(entry.number) or dig.records.has_result_from(entry.number)
+pub proof fn every_range_contains_the_true_year(dig: Dig) {
+  claim every entry in findings(dig.records) {
+    is_within(dig.site.years[entry.number], entry.range)
   }
-
-  entries(dig.records)
 }
 
-pub fn total(records: Records) -> Int { entries(records).sum(entry => entry.points()) }
+pub fn total(records: Records) -> Int { findings(records).sum(entry => entry.points()) }
 
 // The score for drawing everything and dating every find, with no limit on time or money.
 pub fn perfect_total(site: Site) -> Int {

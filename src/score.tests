@@ -23,7 +23,7 @@ test "digging everything away unrecorded scores nothing" {
     while dig.top(spot) is not none { _ = dig.remove(spot) }
   }
 
-  expect findings(dig).is_empty() and total(dig.records) == 0
+  expect findings(dig.records).is_empty() and total(dig.records) == 0
 }
 
 test "a bagged find scores nothing until it's dated" {
@@ -51,7 +51,7 @@ test "the mosaic gets its end from the fire only if it's drawn where the fire la
   if is_drawn_under_fire { _ = dig.draw(:b) }
   for number in 1..=3 { _ = dig.date(number) }
 
-  mosaic = findings(dig).filter(entry => entry.kind == :mosaic)[0]
+  mosaic = findings(dig.records).filter(entry => entry.kind == :mosaic)[0]
   expect mosaic.range.earliest() == 238
   expect mosaic.range.latest() == if is_drawn_under_fire { 360 } else { none }
   expect total(dig.records) == if is_drawn_under_fire { 27 } else { 15 }
