@@ -92,6 +92,54 @@ table Direction.leads(self, from_level: Int, to_level: Int) -> Bool {
   :up   | _ | _ => to_level > from_level
 }
 
+// Whether the drawings of one spot show layer `to` under layer `from`, or over it.
+spec fn is_step(records: Records, direction: Direction, from: Int, to: Int) -> Bool {
+  any first in records.drawings {
+    any second in records.drawings {
+      first.layer.number == from
+        and second.layer.number == to
+        and first.spot == second.spot
+        and match direction {
+          :down => second.level < first.level
+          :up => second.level > first.level
+        }
+    }
+  }
+}
+
+// Whether `path` leads from one layer to another by such steps. It may have none.
+spec fn is_path(records: Records, direction: Direction, from: Int, to: Int, path: [Int]) -> Bool {
+  path.first() == from
+    and path.last() == to
+    and every at in 1..path.size { is_step(records, direction, path[at - 1], path[at]) }
+}
+
+// Whether no step leads out of these layers.
+spec fn is_closed(records: Records, direction: Direction, layers: [Int]) -> Bool {
+  every from in layers {
+    every to: Int {
+      if is_step(records, direction, from, to) { layers.has(to) }
+    }
+  }
+}
+
+proof fn path_stays_inside(
+  records: Records,
+  direction: Direction,
+  layers: [Int],
+  from: Int,
+  to: Int,
+  path: List<Int>,
+) {
+  require is_closed(records, direction, layers), layers.has(from)
+  claim if is_path(records, direction, from, to, path) { layers.has(to) }
+  decreases path.size
+
+  if path.size > 1 {
+    path_stays_inside(records, direction, layers, from, path[path.size - 2], path[..path.size - 1])
+  }
+}
+
 // A layer's number, and those of all the layers that a chain of drawings puts under it or over it.
 fn Records.chain(self, layer_number: Int, direction: Direction) -> List<Int> {
   claim every years: Years {
@@ -100,9 +148,26 @@ fn Records.chain(self, layer_number: Int, direction: Direction) -> List<Int> {
     }
   }
 
+  claim result.has(layer_number) and is_closed(self, direction, result)
+
   var reached: List<Int> = [layer_number], done = 0
   while done < reached.size {
-    for other in @neighbors(reached[done], direction) { reached.push_unique(other) }
+    invariant 0 <= done <= reached.size and reached.has(layer_number)
+    invariant every from in reached[..done] {
+      every to: Int {
+        if is_step(self, direction, from, to) { reached.has(to) }
+      }
+    }
+
+    spec before = reached
+    next = @neighbors(reached[done], direction)
+    for at, other in next {
+      invariant before.is_prefix_of(reached)
+      invariant every added in next[..at] { reached.has(added) }
+
+      reached.push_unique(other)
+    }
+
     done += 1
   }
 
@@ -115,6 +180,10 @@ fn Records.neighbors(self, layer_number: Int, direction: Direction) -> List<Int>
     if allows(self, years) {
       every other in result { is_toward(direction, layer_number, other, years) }
     }
+  }
+
+  claim every to: Int {
+    if is_step(self, direction, layer_number, to) { result.has(to) }
   }
 
   own = @drawings.filter(drawing => drawing.layer.number == layer_number)
@@ -137,8 +206,43 @@ pub fn Records.range(self, layer_number: Int) -> Range {
   claim if result.start is some(start) { @results.has(start) }
   claim if result.end is some(end) { @results.has(end) }
 
+  // No evidence is wasted: each find narrows every range that the drawings tie it to.
+  claim every dated in @results {
+    every path: List<Int> {
+      if is_path(self, :down, layer_number, dated.layer_number, path) {
+        result.start is some(start) and start.dating.earliest >= dated.dating.earliest
+      }
+    }
+  }
+
+  claim every dated in @results {
+    every path: List<Int> {
+      if dated.kind.is_contemporary and is_path(self, :up, layer_number, dated.layer_number, path) {
+        result.end is some(end) and end.dating.latest <= dated.dating.latest
+      }
+    }
+  }
+
   under = @chain(layer_number, :down)
   over = @chain(layer_number, :up)
+  prove every dated in @results {
+    every path: List<Int> {
+      if is_path(self, :down, layer_number, dated.layer_number, path) {
+        under.has(dated.layer_number)
+      }
+    }
+  } by {
+    path_stays_inside(self, :down, under, layer_number, dated.layer_number, path)
+  }
+
+  prove every dated in @results {
+    every path: List<Int> {
+      if is_path(self, :up, layer_number, dated.layer_number, path) { over.has(dated.layer_number) }
+    }
+  } by {
+    path_stays_inside(self, :up, over, layer_number, dated.layer_number, path)
+  }
+
   starts = @results.filter(dated => under.has(dated.layer_number))
   ends = @results.filter(dated => dated.kind.is_contemporary and over.has(dated.layer_number))
   Range {
