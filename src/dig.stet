@@ -105,6 +105,17 @@ spec fn is_true_of(drawing: Drawing, site: Site) -> Bool {
   site.stack(drawing.spot).get(drawing.level) is some(patch) and patch.layer == drawing.layer
 }
 
+proof fn true_drawings_are_in_order(drawings: [Drawing], site: Site) {
+  require every drawing in drawings { is_true_of(drawing, site) }
+  claim every upper in drawings {
+    every lower in drawings {
+      if upper.spot == lower.spot and upper.level > lower.level {
+        site.years[lower.layer.number] <= site.years[upper.layer.number]
+      }
+    }
+  }
+}
+
 spec fn was_in(bag: Bag, site: Site) -> Bool {
   site.stack(bag.spot).get(bag.level) is some(patch)
     and patch.layer == bag.layer
@@ -215,8 +226,15 @@ pub fn Dig.draw(edit self, spot: Spot) -> List<Spot> {
   spots = Spot.all.filter(other => @top(other)?.layer == layer and not @is_top_drawn(other))
   if spots.is_empty() { fail Refusal.already_drawn(spot) }
 
-  drawings = spots.map(other => Drawing { layer, spot: other, level: @top_level(other) })
+  drawings = spots.map(other => {
+    level = @top_level(other)
+    Drawing { layer, spot: other, level, extent: @site.extent(other, level) }
+  })
+
   @records.drawings.append(drawings)
+
+  // Without this step, the proof that the records stay true takes a long search.
+  proof true_drawings_are_in_order(@records.drawings, @site)
   @shifts_used += 1
   spots
 }

@@ -1,6 +1,7 @@
 // Draws the trench in section, as if it were cut open along its row of spots.
 import ./dig { Dig }
-import ./site { LayerKind, Patch, Site, Spot }
+import ./records { Records }
+import ./site { Extent, Layer, LayerKind, Patch, Spot }
 
 table texture(kind: LayerKind) -> Str {
   :floor   => "="
@@ -14,37 +15,22 @@ pub fn key() -> Text {
   LayerKind.all.map(kind => "{texture(kind).repeat(3)} {kind.name}").join("   ")
 }
 
-type Look = shown | unexplored | absent
-
 fn centered(text: Str, width: Int, fill: Str) -> Text {
   spare = width - text.size
   fill.repeat(spare / 2) + text + fill.repeat(spare - spare / 2)
 }
 
 // One row of a patch. Only its top row has the layer's number.
-fn cell(patch: Patch, look: Look, height: Int, width: Int) -> Text {
-  match look {
-    :shown => {
-      label = if height == patch.height { "{patch.layer.number}" } else { "" }
-      centered(label, width, texture(patch.layer.kind))
-    }
-    :unexplored => ".".repeat(width)
-    :absent => " ".repeat(width)
-  }
+fn cell(layer: Layer, extent: Extent, height: Int, width: Int) -> Text {
+  label = if height == extent.top { "{layer.number}" } else { "" }
+  centered(label, width, texture(layer.kind))
 }
 
-// The rows from the site's highest point down to the bedrock, all of the same length.
-fn rows(site: Site, width: Int, look: fn(Spot, Int) -> Look) -> List<Text> {
-  highest = Spot.all.map(spot => site.height(spot)).max() else panic("there are spots")
+// The rows from `highest` down to the bedrock.
+fn rows(highest: Int, cell_at: fn(Spot, Int) -> Text) -> List<Text> {
   var lines = List<Text>()
   for height in reverse 1..=highest {
-    cells = Spot.all.map(spot => {
-      stack = site.stack(spot)
-      level = stack.find_where(patch => patch.height >= height) else return " ".repeat(width)
-      cell(stack[level], look(spot, level), height, width)
-    })
-
-    lines.push(cells.join(""))
+    lines.push(Spot.all.map(spot => cell_at(spot, height)).join(""))
   }
 
   lines
@@ -87,13 +73,16 @@ fn caption(dig: Dig, spot: Spot) -> List<Text> {
 // The trench as it stands, where only the top layers can be seen, with a caption under each spot.
 pub fn trench(dig: Dig) -> Text {
   width = 13
-  var lines = rows(dig.site, width, (spot, level) => {
-    top_level = dig.remaining(spot).size - 1
-    if level > top_level { :absent } else if level == top_level { :shown } else { :unexplored }
+  highest = Spot.all.filter_map(spot => dig.top(spot)?.height).max() else 0
+  var lines = rows(highest, (spot, height) => {
+    patch = dig.top(spot) else return " ".repeat(width)
+    extent = dig.site.extent(spot, dig.remaining(spot).size - 1)
+    if height > extent.top { return " ".repeat(width) }
+    if height <= extent.bottom { return ".".repeat(width) }
+    cell(patch.layer, extent, height, width)
   })
 
   // It's printed every day, so it's kept short and isn't to scale.
-  lines.retain(line => not line.is_blank())
   lines.dedup()
 
   captions = Spot.all.map(spot => caption(dig, spot))
@@ -107,24 +96,32 @@ pub fn trench(dig: Dig) -> Text {
 
 const narrow = 6
 
-fn titled(title: Str, section: [Text]) -> List<Text> {
-  [centered(title, narrow * Spot.all.size, " ")] + section + [across(narrow, spot => spot.letter)]
+fn highest_drawn(records: Records) -> Int {
+  records.drawings.map(drawing => drawing.extent.top).max() else 0
 }
 
-fn drawn_section(dig: Dig) -> List<Text> {
-  titled("What you drew", rows(dig.site, narrow, (spot, level) => {
-    if dig.records.is_drawn_at(spot, level) { :shown } else { :absent }
-  }))
+// The drawings put together, between a title and the spots' letters. All rows have one length.
+fn section(title: Str, records: Records, highest: Int) -> List<Text> {
+  body = rows(highest, (spot, height) => {
+    drawing = records.drawings.first_where(
+      drawn => drawn.spot == spot and drawn.extent.bottom < height <= drawn.extent.top
+    ) else return " ".repeat(narrow)
+    cell(drawing.layer, drawing.extent, height, narrow)
+  })
+
+  [centered(title, narrow * Spot.all.size, " ")] + body + [across(narrow, spot => spot.letter)]
 }
 
-// The player's drawings, put together.
-pub fn drawings(dig: Dig) -> Text {
-  joined(drawn_section(dig).filter(line => not line.is_blank()))
+// The player's drawings, without the gaps between them.
+pub fn drawings(records: Records) -> Text {
+  lines = section("What you drew", records, highest_drawn(records))
+  joined(lines.filter(line => not line.is_blank()))
 }
 
-// The player's drawings, beside all that was in the ground.
-pub fn comparison(dig: Dig) -> Text {
-  truth = titled("What was there", rows(dig.site, narrow, (_, _) => :shown))
-  drawn = drawn_section(dig)
+// The player's drawings, beside those of all that was in the ground.
+pub fn comparison(records: Records, perfect: Records) -> Text {
+  highest = highest_drawn(perfect)
+  drawn = section("What you drew", records, highest)
+  truth = section("What was there", perfect, highest)
   joined(List.filled_by(truth.size, row => "{drawn[row]}  |  {truth[row]}"))
 }

@@ -1,4 +1,5 @@
 import ./fixtures { small_site }
+import ./score
 
 test "the trench shows only the top layers, and the finds that can be glimpsed" {
   var dig = Dig(small_site())
@@ -23,13 +24,13 @@ test "the drawings keep what was removed, and leave out what was only seen" {
   _ = dig.remove(:b)
   _ = dig.remove(:b)
   _ = dig.draw(:b)
-  expect drawings(dig).lines() == [
+  expect drawings(dig.records).lines() == [
     "           What you drew",
     "      ^104^^^104^^",
     "      ~103~~",
     "  A     B     C     D     E     F",
   ]
-  expect comparison(dig).lines() == [
+  expect comparison(dig.records, score.perfect_records(small_site())).lines() == [
     "           What you drew              |             What was there",
     "      ^104^^^104^^                    |        ^104^^^104^^",
     "                                      |  #102###102###102##",

@@ -1,9 +1,9 @@
 // What the player has saved, and the dates that follow from it. No code here sees the true years.
 import ./finds { Dating, FindKind }
-import ./site { Layer, LayerKind, Spot, Years }
+import ./site { Extent, Layer, LayerKind, Spot, Years }
 
 // Shows a layer at one spot, `level` layers up from the bedrock.
-pub data Drawing { layer: Layer, spot: Spot, level: Size }
+pub data Drawing { layer: Layer, spot: Spot, level: Size, extent: Extent }
 
 pub data LabResult { find_number: Int, layer_number: Int, kind: FindKind, dating: Dating }
 

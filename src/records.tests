@@ -1,5 +1,10 @@
 fn drawn(number: Int, spot: Spot, level: Size) -> Drawing {
-  Drawing { layer: Layer { number, kind: :floor }, spot, level }
+  Drawing {
+    layer: Layer { number, kind: :floor },
+    spot,
+    level,
+    extent: Extent { bottom: 0, top: 1 },
+  }
 }
 
 fn dated(layer_number: Int, kind: FindKind, earliest: Int, latest: Int) -> LabResult {

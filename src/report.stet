@@ -2,7 +2,7 @@
 import unicode
 import ./dig { Dig }
 import ./picture
-import ./records { LabResult, Range }
+import ./records { LabResult, Range, Records }
 import ./score { Entry }
 import ./site { Spot }
 
@@ -20,12 +20,12 @@ fn citation(dated: LabResult?) -> Text {
 }
 
 // Oldest first, as far as the records can tell. Sorting by the true order would give it away.
-fn proved_history(dig: Dig) -> Text {
-  entries = score.findings(dig.records).sorted_by(
+fn proved_history(records: Records) -> Text {
+  entries = score.findings(records).sorted_by(
     entry => (
       entry.range.earliest() else Int.min_value(),
       entry.range.latest() else Int.max_value(),
-      dig.records.count_under(entry.number),
+      records.count_under(entry.number),
     )
   )
   if entries.is_empty() { return "Your records prove nothing.\n" }
@@ -44,9 +44,10 @@ fn proved_history(dig: Dig) -> Text {
   unicode.format_table(rows, [:left, :left, :left, :left, :right])
 }
 
-pub fn notes(dig: Dig) -> Text {
-  drawings = if dig.records.drawings.is_empty() { "" } else { picture.drawings(dig) + "\n" }
-  "{drawings}{proved_history(dig)}Score so far: {score.total(dig.records)}\n"
+// The notes are read during the dig, so they're made from the records alone.
+pub fn notes(records: Records) -> Text {
+  drawings = if records.drawings.is_empty() { "" } else { picture.drawings(records) + "\n" }
+  "{drawings}{proved_history(records)}Score so far: {score.total(records)}\n"
 }
 
 // What became of a layer that the records don't mention.
@@ -99,8 +100,8 @@ pub fn final_report(dig: Dig) -> Text {
   tally = "Score: {points}, where endless time and money would get {perfect} ({percent}%)."
   sections: List<Text> = [
     "THE FINAL REPORT\n",
-    "{picture.comparison(dig)}{picture.key()}\n",
-    "WHAT YOUR RECORDS PROVE\n{proved_history(dig)}",
+    "{picture.comparison(dig.records, score.perfect_records(dig.site))}{picture.key()}\n",
+    "WHAT YOUR RECORDS PROVE\n{proved_history(dig.records)}",
     "THE TRUE HISTORY\n{true_history(dig)}",
     "{mosaic_verdict(dig)}\n{tally}\n{reception(percent)}\n",
   ]

@@ -38,11 +38,11 @@ test "the report cites the find behind each end of a range, and sets it beside t
 
 test "a range stays open where no find closes it" {
   var with_coin = careful_dig(), with_grain = careful_dig()
-  expect notes(with_coin).contains("102 mosaic   undated")
+  expect notes(with_coin.records).contains("102 mosaic   undated")
   _ = with_coin.date(2)
-  expect notes(with_coin).contains("102 mosaic   238 or later")
+  expect notes(with_coin.records).contains("102 mosaic   238 or later")
   _ = with_grain.date(1)
-  expect notes(with_grain).contains("102 mosaic   by 360")
+  expect notes(with_grain.records).contains("102 mosaic   by 360")
 }
 
 test "the report says what became of each unrecorded layer" {
@@ -57,4 +57,22 @@ test "the report says what became of each unrecorded layer" {
   var cut_site = small_site()
   for spot in Spot.all { cut_site.cut(spot, 1) }
   expect fate(Dig(cut_site), 104) == "already gone"
+}
+
+test "the notes list a layer before one that it was drawn under, even if neither is dated" {
+  var dig = Dig(small_site())
+  _ = dig.draw(:b)
+  _ = dig.remove(:b)
+  _ = dig.draw(:b)
+  expect notes(dig.records).lines().last_items(3).map(line => Text(line.first_bytes(5)))
+    == ["102 m", "104 f", "Score"]
+}
+
+test "layers whose order isn't proved stay in the order they were drawn" {
+  (first, second, numbers) =
+    each((Spot.a, Spot.b, ["102", "104"]), (Spot.b, Spot.a, ["104", "102"]))
+  var dig = Dig(small_site())
+  _ = dig.draw(first)
+  _ = dig.draw(second)
+  expect proved_history(dig.records).lines()[1..].map(line => line.first_bytes(3)) == numbers
 }

@@ -70,12 +70,18 @@ pub proof fn every_range_contains_the_true_year(dig: Dig) {
 
 pub fn total(records: Records) -> Int { findings(records).sum(entry => entry.points()) }
 
-// The score for drawing everything and dating every find, with no limit on time or money.
-pub fn perfect_total(site: Site) -> Int {
+// What drawing everything and dating every find would save, with no limit on time or money.
+pub fn perfect_records(site: Site) -> Records {
   var all = Records {}
   for spot in Spot.all {
     for level, patch in site.stack(spot) {
-      all.drawings.push(Drawing { layer: patch.layer, spot, level })
+      all.drawings.push(Drawing {
+        layer: patch.layer,
+        spot,
+        level,
+        extent: site.extent(spot, level),
+      })
+
       for find in patch.finds {
         all.results.push(LabResult {
           find_number: all.results.size + 1,
@@ -87,5 +93,7 @@ pub fn perfect_total(site: Site) -> Int {
     }
   }
 
-  total(all)
+  all
 }
+
+pub fn perfect_total(site: Site) -> Int { total(perfect_records(site)) }

@@ -23,6 +23,9 @@ pub data Patch {
   finds: List<Find>,
 }
 
+// How far above the bedrock a patch begins and ends, as it looks in section.
+pub data Extent { bottom: Int, top: Int }
+
 // Something that happened here, and left a layer.
 pub data Event { layer: Layer, story: Text }
 
@@ -55,6 +58,11 @@ pub fn Site.new() -> Site { Site {} }
 pub fn Site.stack(self, spot: Spot) -> [Patch] { @stacks[Int(spot)] }
 
 pub fn Site.height(self, spot: Spot) -> Int { @stack(spot).last()?.height else 0 }
+
+pub fn Site.extent(self, spot: Spot, level: Size) -> Extent {
+  stack = @stack(spot)
+  Extent { bottom: stack[..level].last()?.height else 0, top: stack[level].height }
+}
 
 // Adds an event to the history. Its layer then goes down a spot at a time, by `lay`.
 pub fn Site.begin(edit self, take event: Event, year: Int) {

@@ -116,7 +116,7 @@ fn carry_out(edit dig: Dig, command: Command) -> Text {
     }
     :look => picture.trench(dig)
     :finds => find_list(dig)
-    :notes => report.notes(dig)
+    :notes => report.notes(dig.records)
     :help => help()
     :finish => ""
   }
