@@ -10,7 +10,7 @@ type Style =
   | thinker          // takes four spots down together, and sieves where a find shows
 
 fn work_down(edit dig: Dig, spot: Spot, draws: Bool) {
-  while dig.top(spot) is not none {
+  while dig.face(spot) is not none {
     if draws and not dig.is_top_drawn(spot) { _ = dig.draw(spot) }
     _ = dig.sieve(spot)
     _ = dig.remove(spot)
@@ -18,11 +18,13 @@ fn work_down(edit dig: Dig, spot: Spot, draws: Bool) {
 }
 
 fn work_across(edit dig: Dig, spots: [Spot]) {
-  while spots.filter(spot => dig.top(spot) is not none).max_by(spot => dig.top(spot)?.height else 0)
+  while spots
+        .filter(spot => dig.face(spot) is not none)
+        .max_by(spot => dig.face(spot)?.extent.top else 0)
       is some(spot) {
-    patch = copy dig.top(spot) else panic("it has a layer")
+    face = dig.face(spot) else panic("it has a layer")
     if not dig.is_top_drawn(spot) { _ = dig.draw(spot) }
-    if patch.finds.any(find => find.shows) { _ = dig.sieve(spot) }
+    if not face.glimpses.is_empty() { _ = dig.sieve(spot) }
     _ = dig.remove(spot)
   }
 }
@@ -40,8 +42,9 @@ fn play(seed: Int, style: Style) -> Dig {
     }
   } catch :time_is_up {}
 
-  numbers = List.filled_by(dig.bags.size, at => at + 1)
-  for number in numbers.sorted_by(number => -dig.bags[number - 1].find.kind.price) {
+  labels = dig.labels()
+  numbers = List.filled_by(labels.size, at => at + 1)
+  for number in numbers.sorted_by(number => -labels[number - 1].kind.price) {
     if style == :thinker and has_like(dig, number) { continue }
     _ = dig.date(number) catch :cannot_afford(_) {}
   }
@@ -50,9 +53,9 @@ fn play(seed: Int, style: Style) -> Dig {
 }
 
 fn has_like(dig: Dig, find_number: Int) -> Bool {
-  bag = dig.bags[find_number - 1]
+  label = dig.labels()[find_number - 1]
   dig.records.results.any(
-    dated => dated.layer_number == bag.layer.number and dated.kind == bag.find.kind
+    dated => dated.layer_number == label.layer.number and dated.kind == label.kind
   )
 }
 
@@ -60,7 +63,7 @@ fn has_like(dig: Dig, find_number: Int) -> Bool {
 fn mean_share(style: Style) -> Int {
   shares = List.filled_by(40, seed => {
     dig = play(seed, style)
-    100 * score.total(dig.records) / score.perfect_total(dig.site)
+    100 * score.total(dig.records) / score.perfect_total(dig.truth().site)
   })
 
   shares.sum() / shares.size
@@ -76,7 +79,7 @@ test "recording beats treasure hunting, thought beats plodding, and time is shor
 fn can_date_mosaic(seed: Int, spot: Spot) -> Bool {
   var dig = Dig(past.invent(seed))
   work_down(edit dig, spot, true)
-  for second in 1..=dig.bags.size {
+  for second in 1..=dig.labels().size {
     for first in 1..second {
       var paid = copy dig
       _ = paid.date(first)
@@ -100,9 +103,9 @@ test "the mosaic can always be dated to a century, within the days and the grant
 test "ranges hold the true year, and nobody beats the perfect score" (seed: Int, style: Style) {
   dig = play(seed, style)
   for entry in score.findings(dig.records) {
-    year = dig.site.years[entry.number]
+    year = dig.truth().site.years[entry.number]
     expect (entry.range.earliest() else year) <= year <= (entry.range.latest() else year)
   }
 
-  expect score.total(dig.records) <= score.perfect_total(dig.site)
+  expect score.total(dig.records) <= score.perfect_total(dig.truth().site)
 }

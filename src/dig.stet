@@ -1,7 +1,9 @@
 // The excavation: what's left in the ground, what has been saved, and the time and money used.
-import ./finds { Find }
+// The site is private, so the rest of the game gets only faces, labels and records, until the final
+// report asks for the truth.
+import ./finds { Find, FindKind }
 import ./records { Drawing, LabResult, Records, allows }
-import ./site { Layer, Patch, Site, Spot }
+import ./site { Extent, Layer, Patch, Site, Spot }
 
 pub const days = 30
 pub const diggers = 3
@@ -11,13 +13,22 @@ pub const grant = 300
 const all_shifts = days * diggers
 
 // A find that has been sieved out. Finds are numbered from 1, in the order they were bagged.
-pub data Bag {
+data Bag {
   layer: Layer,
   spot: Spot,
   level: Size,
   position: Size,  // among the finds of its patch, which tells two that look alike apart
   find: Find,
 }
+
+// All that's known of a bagged find without the lab.
+pub data Label { layer: Layer, spot: Spot, kind: FindKind }
+
+// All that can be seen of the top layer at a spot.
+pub data Face { layer: Layer, extent: Extent, glimpses: List<FindKind> }
+
+// What the player mustn't learn until the dig has ended.
+pub data Truth { site: read Site, still_buried: List<Layer> }
 
 pub type Refusal =
   | time_is_up
@@ -29,10 +40,10 @@ pub type Refusal =
   | cannot_afford(price: Int)
 
 pub type Dig {
-  pub readonly site: Site,
+  site: Site,
   left: List<Size>,                  // how many layers are still in the ground at each spot
   sieved: Set<(Spot, Int)> = Set(),  // spots and levels
-  pub readonly bags: List<Bag> = [],
+  bags: List<Bag> = [],
   pub readonly records: Records = Records {},
   shifts_used: Int = 0,
   pub readonly money: Int = grant,
@@ -134,14 +145,14 @@ pub fn Dig.new(take site: Site) -> Dig {
 }
 
 // The layers still in the ground at a spot, from the bottom up.
-pub fn Dig.remaining(self, spot: Spot) -> [Patch] {
+fn Dig.remaining(self, spot: Spot) -> [Patch] {
   claim result.size == @left[Int(spot)]
   claim every level, patch in result { patch == @site.stacks[Int(spot)][level] }
 
   @site.stack(spot)[..@left[Int(spot)]]
 }
 
-pub fn Dig.top(self, spot: Spot) -> read Patch? {
+fn Dig.top(self, spot: Spot) -> read Patch? {
   // No layer that's still at this spot is later than it.
   claim (result is none) == (@left[Int(spot)] == 0)
   claim if result is some(top) {
@@ -154,6 +165,33 @@ pub fn Dig.top(self, spot: Spot) -> read Patch? {
 }
 
 fn Dig.top_level(self, spot: Spot) -> Int { @left[Int(spot)] - 1 }
+
+pub fn Dig.face(self, spot: Spot) -> Face? {
+  // It's the layer that nothing covers, and it gives away no hidden find.
+  claim result?.layer == @top(spot)?.layer
+  claim if result is some(face) and @top(spot) is some(patch) {
+    every kind in face.glimpses { patch.finds.any(find => find.shows and find.kind == kind) }
+  }
+
+  patch = try @top(spot)
+  Face {
+    layer: patch.layer,
+    extent: @site.extent(spot, @top_level(spot)),
+    glimpses: patch.finds.filter(find => find.shows).map(find => find.kind),
+  }
+}
+
+// The label of find #1 comes first.
+pub fn Dig.labels(self) -> List<Label> {
+  @bags.map(bag => Label { layer: bag.layer, spot: bag.spot, kind: bag.find.kind })
+}
+
+pub fn Dig.truth(self) -> Truth {
+  claim identical(result.site, @site)
+
+  still_buried = Spot.all.flat_map(spot => @remaining(spot).map(patch => patch.layer))
+  Truth { site: @site, still_buried }
+}
 
 pub fn Dig.is_top_drawn(self, spot: Spot) -> Bool { @records.is_drawn_at(spot, @top_level(spot)) }
 

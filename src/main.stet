@@ -14,6 +14,10 @@ data Options {
 
 Options is cli.Cli { site as "--site NUMBER" }
 
+// Only the final report is told the truth, and no order is taken once it's written.
+claim never uses Dig.truth except [report.final_report]
+claim before talk.answer(_, _) { report.final_report never called }
+
 fn play(site_number: Int) {
   var dig = Dig(past.invent(site_number)), input = io.stdin()
   io.write_stdout(talk.opening(dig))

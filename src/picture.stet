@@ -1,7 +1,7 @@
 // Draws the trench in section, as if it were cut open along its row of spots.
-import ./dig { Dig }
+import ./dig { Dig, Face }
 import ./records { Records }
-import ./site { Extent, Layer, LayerKind, Patch, Spot }
+import ./site { Extent, Layer, LayerKind, Spot }
 
 table texture(kind: LayerKind) -> Str {
   :floor   => "="
@@ -43,43 +43,34 @@ fn across(width: Int, text: fn(Spot) -> Text) -> Text {
 fn joined(lines: [Text]) -> Text { lines.map(line => "{line.trim_end()}\n").join("") }
 
 // The finds that show on a patch's surface.
-pub fn glimpses(patch: Patch) -> List<Text> {
-  patch.finds.filter(find => find.shows).map(find => "*{find.kind.glimpse}*")
-}
+pub fn glimpses(face: Face) -> List<Text> { face.glimpses.map(kind => "*{kind.glimpse}*") }
 
 // What's known of the top layer at a spot, a few words to a line.
 fn caption(dig: Dig, spot: Spot) -> List<Text> {
-  patch = dig.top(spot) else return ["[{spot.letter}]", "bedrock"]
+  face = dig.face(spot) else return ["[{spot.letter}]", "bedrock"]
   drawn = if dig.is_top_drawn(spot) {
     "drawn"
-  } else if dig.records.is_drawn(patch.layer.number) {
+  } else if dig.records.is_drawn(face.layer.number) {
     "part drawn"
   } else {
     "not drawn"
   }
 
-  var lines: List<Text> = ["[{spot.letter}]", "{patch.layer.kind.name} {patch.layer.number}", drawn]
-  if dig.is_top_sieved(spot) {
-    lines.push("sieved")
-  } else {
-    for find in patch.finds {
-      if find.shows { lines.push("*{find.kind.glimpse}*") }
-    }
-  }
-
+  var lines: List<Text> = ["[{spot.letter}]", "{face.layer.kind.name} {face.layer.number}", drawn]
+  if dig.is_top_sieved(spot) { lines.push("sieved") } else { lines.append(glimpses(face)) }
   lines
 }
 
 // The trench as it stands, where only the top layers can be seen, with a caption under each spot.
 pub fn trench(dig: Dig) -> Text {
   width = 13
-  highest = Spot.all.filter_map(spot => dig.top(spot)?.height).max() else 0
+  faces = Spot.all.map(spot => dig.face(spot))
+  highest = faces.filter_map(face => face?.extent.top).max() else 0
   var lines = rows(highest, (spot, height) => {
-    patch = dig.top(spot) else return " ".repeat(width)
-    extent = dig.site.extent(spot, dig.remaining(spot).size - 1)
-    if height > extent.top { return " ".repeat(width) }
-    if height <= extent.bottom { return ".".repeat(width) }
-    cell(patch.layer, extent, height, width)
+    face = faces[Int(spot)] else return " ".repeat(width)
+    if height > face.extent.top { return " ".repeat(width) }
+    if height <= face.extent.bottom { return ".".repeat(width) }
+    cell(face.layer, face.extent, height, width)
   })
 
   // It's printed every day, so it's kept short and isn't to scale.

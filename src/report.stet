@@ -4,7 +4,6 @@ import ./dig { Dig }
 import ./picture
 import ./records { LabResult, Range, Records }
 import ./score { Entry }
-import ./site { Spot }
 
 fn dates(range: Range) -> Text {
   match (range.earliest(), range.latest()) {
@@ -52,26 +51,26 @@ pub fn notes(records: Records) -> Text {
 
 // What became of a layer that the records don't mention.
 fn fate(dig: Dig, number: Int) -> Text {
-  if dig.bags.any(bag => bag.layer.number == number) { return "finds undated" }
-  if Spot.all.any(spot => dig.remaining(spot).any(patch => patch.layer.number == number)) {
-    return "built over"
-  }
+  truth = dig.truth()
+  if dig.labels().any(label => label.layer.number == number) { return "finds undated" }
+  if truth.still_buried.any(layer => layer.number == number) { return "built over" }
 
-  was_there = dig.site.stacks.any(stack => stack.any(patch => patch.layer.number == number))
+  was_there = truth.site.stacks.any(stack => stack.any(patch => patch.layer.number == number))
   if was_there { "DESTROYED" } else { "already gone" }
 }
 
 fn true_history(dig: Dig) -> Text {
+  site = dig.truth().site
   entries = score.findings(dig.records)
   var rows: List<List<Text>> = [["AD", "Layer", "What happened", "Your report"]]
-  for event in dig.site.events {
+  for event in site.events {
     number = event.layer.number
     verdict = match entries.first_where(entry => entry.number == number) {
       some(entry) => dates(entry.range)
       none => fate(dig, number)
     }
 
-    rows.push(["{dig.site.years[number]}", "{number}", event.story, verdict])
+    rows.push(["{site.years[number]}", "{number}", event.story, verdict])
   }
 
   unicode.format_table(rows, [:right])
@@ -80,7 +79,7 @@ fn true_history(dig: Dig) -> Text {
 fn mosaic_verdict(dig: Dig) -> Text {
   entry = score.findings(dig.records).first_where(entry => entry.kind == :mosaic)
     else return "Nobody drew the mosaic, and now nobody can."
-  year = dig.site.years[entry.number]
+  year = dig.truth().site.years[entry.number]
   "The mosaic was laid in AD {year}. Your report says: {dates(entry.range)}."
 }
 
@@ -94,13 +93,14 @@ table reception(percent: Int) -> Str {
 }
 
 pub fn final_report(dig: Dig) -> Text {
+  site = dig.truth().site
   points = score.total(dig.records)
-  perfect = score.perfect_total(dig.site)  // This is above 0, since every site has a mosaic.
+  perfect = score.perfect_total(site)  // This is above 0, since every site has a mosaic.
   percent = (100 * points).ceil_div(perfect)
   tally = "Score: {points}, where endless time and money would get {perfect} ({percent}%)."
   sections: List<Text> = [
     "THE FINAL REPORT\n",
-    "{picture.comparison(dig.records, score.perfect_records(dig.site))}{picture.key()}\n",
+    "{picture.comparison(dig.records, score.perfect_records(site))}{picture.key()}\n",
     "WHAT YOUR RECORDS PROVE\n{proved_history(dig.records)}",
     "THE TRUE HISTORY\n{true_history(dig)}",
     "{mosaic_verdict(dig)}\n{tally}\n{reception(percent)}\n",

@@ -1,4 +1,5 @@
 import ./fixtures { small_site }
+import ./site { Spot }
 
 // Records spot B in full, and sieves the rubbish at A.
 fn careful_dig() -> Dig {

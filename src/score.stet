@@ -64,7 +64,7 @@ pub fn findings(records: Records) -> List<Entry> {
 
 pub proof fn every_range_contains_the_true_year(dig: Dig) {
   claim every entry in findings(dig.records) {
-    is_within(dig.site.years[entry.number], entry.range)
+    is_within(dig.truth().site.years[entry.number], entry.range)
   }
 }
 

@@ -20,7 +20,7 @@ test "the mosaic counts three times, and an undrawn layer only for its date" {
 test "digging everything away unrecorded scores nothing" {
   var dig = Dig(small_site())
   for spot in Spot.all {
-    while dig.top(spot) is not none { _ = dig.remove(spot) }
+    while dig.face(spot) is not none { _ = dig.remove(spot) }
   }
 
   expect findings(dig.records).is_empty() and total(dig.records) == 0

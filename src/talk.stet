@@ -33,6 +33,8 @@ fn status(dig: Dig) -> Text {
 }
 
 pub fn opening(dig: Dig) -> Text {
+  claim Dig.truth never called
+
   """
     DIG BEFORE THE BUILDERS
 
@@ -47,18 +49,19 @@ pub fn opening(dig: Dig) -> Text {
 }
 
 fn find_list(dig: Dig) -> Text {
-  if dig.bags.is_empty() {
+  labels = dig.labels()
+  if labels.is_empty() {
     return "You have no finds yet. Sieve a layer to look for some.\n"
   }
 
   var rows: List<List<Text>> = [["Find", "From", "What", "Made AD"]]
-  for at, bag in dig.bags {
+  for at, label in labels {
     (what, made) = match dig.records.result_for(at + 1) {
       some(dated) => (dated.dating.name, "{dated.dating.earliest} to {dated.dating.latest}")
-      none => (Text(bag.find.kind.name), "£{bag.find.kind.price} to date")
+      none => (Text(label.kind.name), "£{label.kind.price} to date")
     }
 
-    rows.push(["#{at + 1}", "{named(bag.layer)} at {bag.spot.letter}", what, made])
+    rows.push(["#{at + 1}", "{named(label.layer)} at {label.spot.letter}", what, made])
   }
 
   unicode.format_table(rows, [:right])
@@ -66,16 +69,17 @@ fn find_list(dig: Dig) -> Text {
 
 fn draw(edit dig: Dig, spot: Spot) -> Text {
   spots = dig.draw(spot)
-  layer = dig.top(spot)?.layer else panic("it was just drawn")
+  layer = dig.face(spot)?.layer else panic("it was just drawn")
   "Drew {named(layer)} at {spots.map(each => each.letter).join(", ")}.\n"
 }
 
 fn sieve(edit dig: Dig, spot: Spot) -> Text {
   count = dig.sieve(spot)
-  layer = dig.top(spot)?.layer else panic("it was just sieved")
+  layer = dig.face(spot)?.layer else panic("it was just sieved")
+  labels = dig.labels()
   found = List.filled_by(count, offset => {
-    at = dig.bags.size - count + offset
-    kind = dig.bags[at].find.kind
+    at = labels.size - count + offset
+    kind = labels[at].kind
     "#{at + 1} {kind.name} (£{kind.price})"
   })
 
@@ -86,8 +90,8 @@ fn sieve(edit dig: Dig, spot: Spot) -> Text {
 fn remove(edit dig: Dig, spot: Spot) -> Text {
   was_drawn = dig.is_top_drawn(spot)
   layer = dig.remove(spot)
-  below = if dig.top(spot) is some(patch) {
-    ([named(patch.layer)] + picture.glimpses(patch)).join(" ")
+  below = if dig.face(spot) is some(face) {
+    ([named(face.layer)] + picture.glimpses(face)).join(" ")
   } else {
     "bedrock"
   }
@@ -98,7 +102,7 @@ fn remove(edit dig: Dig, spot: Spot) -> Text {
 
 fn date(edit dig: Dig, find_number: Int) -> Text {
   dated = dig.date(find_number)
-  layer = dig.bags[find_number - 1].layer
+  layer = dig.labels()[find_number - 1].layer
   made = "AD {dated.dating.earliest} to {dated.dating.latest}"
   points = score.total(dig.records)
   "#{find_number}, from {named(layer)}: {dated.dating.name}, {made}. Score: {points}.\n"
@@ -148,6 +152,8 @@ fn explain_mistake(mistake: Mistake) -> Text {
 pub data Answer { text: Text, is_finished: Bool = false }
 
 pub fn answer(edit dig: Dig, line: Str) -> Answer {
+  claim Dig.truth never called
+
   orders = commands.parse(line) catch mistake {
     return Answer { text: "{explain_mistake(mistake)} Nothing was done.\n{status(dig)}" }
   }
