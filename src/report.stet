@@ -4,6 +4,7 @@ import ./dig { Dig }
 import ./picture
 import ./records { LabResult, Range, Records }
 import ./score { Entry }
+import ./site { Site }
 
 fn dates(range: Range) -> Text {
   match (range.earliest(), range.latest()) {
@@ -18,33 +19,51 @@ fn citation(dated: LabResult?) -> Text {
   if dated is some(find) { "#{find.find_number} {find.dating.name}" } else { "-" }
 }
 
+fn row(entry: Entry) -> List<Text> {
+  [
+    "{entry.number} {entry.kind?.name else "undrawn"}",
+    dates(entry.range),
+    citation(entry.range.start),
+    citation(entry.range.end),
+    "{entry.points()}",
+  ]
+}
+
 // Oldest first, as far as the records can tell. Sorting by the true order would give it away.
-fn proved_history(records: Records) -> Text {
-  entries = score.findings(records).sorted_by(
+fn oldest_first(records: Records) -> List<Entry> {
+  claim is_permutation(result, score.findings(records))
+
+  score.findings(records).sorted_by(
     entry => (
       entry.range.earliest() else Int.min_value(),
       entry.range.latest() else Int.max_value(),
       records.count_under(entry.number),
     )
   )
+}
+
+fn proved_history(records: Records) -> Text {
+  // Under its heading, the table has a row for each finding, and no other.
+  claim if not score.findings(records).is_empty() {
+    any unicode.format_table(rows, _) returned printed {
+      result == printed
+        and rows.size > 0
+        and rows[1..] == oldest_first(records).map(entry => row(entry))
+    }
+  }
+
+  entries = oldest_first(records)
   if entries.is_empty() { return "Your records prove nothing.\n" }
 
   var rows: List<List<Text>> = [["Layer", "Years AD", "Not before", "Not after", "Pts"]]
-  for entry in entries {
-    rows.push([
-      "{entry.number} {entry.kind?.name else "undrawn"}",
-      dates(entry.range),
-      citation(entry.range.start),
-      citation(entry.range.end),
-      "{entry.points()}",
-    ])
-  }
-
+  rows.append(entries.map(entry => row(entry)))
   unicode.format_table(rows, [:left, :left, :left, :left, :right])
 }
 
 // The notes are read during the dig, so they're made from the records alone.
 pub fn notes(records: Records) -> Text {
+  claim result.ends_with("{proved_history(records)}Score so far: {score.total(records)}\n")
+
   drawings = if records.drawings.is_empty() { "" } else { picture.drawings(records) + "\n" }
   "{drawings}{proved_history(records)}Score so far: {score.total(records)}\n"
 }
@@ -92,18 +111,32 @@ table reception(percent: Int) -> Str {
   else    => "Students will be set your report for a hundred years."
 }
 
-pub fn final_report(dig: Dig) -> Text {
-  site = dig.truth().site
-  points = score.total(dig.records)
+fn tally(records: Records, site: Site) -> Text {
+  claim result.starts_with("Score: {score.total(records)}, ")
+
+  points = score.total(records)
   perfect = score.perfect_total(site)  // This is above 0, since every site has a mosaic.
   percent = (100 * points).ceil_div(perfect)
-  tally = "Score: {points}, where endless time and money would get {perfect} ({percent}%)."
+  """
+    Score: {points}, where endless time and money would get {perfect} ({percent}%).
+    {reception(percent)}
+
+    """
+}
+
+pub fn final_report(dig: Dig) -> Text {
+  // The table and the score that are printed are those of the records.
+  claim result.contains("WHAT YOUR RECORDS PROVE\n{proved_history(dig.records)}")
+  claim result.ends_with(tally(dig.records, dig.truth().site))
+
+  site = dig.truth().site
   sections: List<Text> = [
     "THE FINAL REPORT\n",
     "{picture.comparison(dig.records, score.perfect_records(site))}{picture.key()}\n",
     "WHAT YOUR RECORDS PROVE\n{proved_history(dig.records)}",
     "THE TRUE HISTORY\n{true_history(dig)}",
-    "{mosaic_verdict(dig)}\n{tally}\n{reception(percent)}\n",
+    mosaic_verdict(dig),
+    tally(dig.records, site),
   ]
   sections.join("\n")
 }

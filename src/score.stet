@@ -22,7 +22,35 @@ fn range_points(range: Range) -> Int {
   points
 }
 
+// The points as `help` words them. This shares nothing with the code, so that it can check it.
+spec fn earned(entry: Entry) -> Int {
+  for_dates = if entry.range.start is some(start) and entry.range.end is some(end) {
+    width = end.dating.latest - start.dating.earliest
+    if width <= 50 {
+      10
+    } else if width <= 100 {
+      6
+    } else if width <= 200 {
+      3
+    } else if width <= 400 {
+      1
+    } else {
+      0
+    }
+  } else {
+    0
+  }
+
+  match entry.kind {
+    none => for_dates
+    some(:mosaic) => 3 * (1 + for_dates)
+    some(_) => 1 + for_dates
+  }
+}
+
 pub fn Entry.points(self) -> Int {
+  claim result == earned(self)
+
   for_drawing = if @kind is none { 0 } else { drawing_points }
   (for_drawing + range_points(@range)) * if @kind == :mosaic { mosaic_factor } else { 1 }
 }
@@ -68,7 +96,14 @@ pub proof fn every_range_contains_the_true_year(dig: Dig) {
   }
 }
 
-pub fn total(records: Records) -> Int { findings(records).sum(entry => entry.points()) }
+pub fn total(records: Records) -> Int {
+  claim result == findings(records).sum(entry => earned(entry))
+
+  // Nothing is scored without records, whatever was seen or bagged.
+  claim if records.drawings.is_empty() and records.results.is_empty() { result == 0 }
+
+  findings(records).sum(entry => entry.points())
+}
 
 // What drawing everything and dating every find would save, with no limit on time or money.
 pub fn perfect_records(site: Site) -> Records {

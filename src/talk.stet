@@ -101,6 +101,8 @@ fn remove(edit dig: Dig, spot: Spot) -> Text {
 }
 
 fn date(edit dig: Dig, find_number: Int) -> Text {
+  claim if succeeds { result.ends_with(" Score: {score.total(dig.records)}.\n") }
+
   dated = dig.date(find_number)
   layer = dig.labels()[find_number - 1].layer
   made = "AD {dated.dating.earliest} to {dated.dating.latest}"
