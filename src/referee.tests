@@ -1,0 +1,290 @@
+// Follows whole games with a plain model, written from the help and the notes, and checks what the
+// player is told. It takes the site from the game, and none of its rules.
+import random
+import ./dig { Dig }
+import ./finds { Find }
+import ./past
+import ./report
+import ./site { Layer, Site, Spot }
+import ./talk
+
+pub type Order = draw(Spot) | sieve(Spot) | remove(Spot) | date(Int) | next
+
+pub fn line_for(order: Order) -> Text {
+  match order {
+    :draw(spot) => "draw {spot.letter}"
+    :sieve(spot) => "sieve {spot.letter}"
+    :remove(spot) => "remove {spot.letter}"
+    :date(number) => "date {number}"
+    :next => "next"
+  }
+}
+
+// A generated list is too short to reach the bedrock, the last day or the end of the grant.
+pub fn random_orders(seed: Int) -> List<Order> {
+  var rng = random.new(seed), orders = List<Order>()
+  spots = rng.sample(Spot.all, rng.between(1, 6))
+  for _ in 0..rng.between(0, 70) {
+    spot = spots[rng.below(spots.size)]
+    for order in [Order.draw(spot), :sieve(spot), :remove(spot)] {
+      if rng.chance(0.7) { orders.push(order) }
+    }
+
+    if rng.chance(0.7) { orders.push(:date(rng.between(0, 1 + orders.size / 4))) }
+    if rng.chance(0.05) { orders.push(:next) }
+  }
+
+  orders
+}
+
+// A spot, and a level up from the bedrock.
+pub type Place = (Spot, Int)
+
+pub data Referee {
+  site: Site,
+  removed: List<Place> = [],
+  drawn: List<Place> = [],
+  sieved: List<Place> = [],
+  bagged: List<(Place, Find)> = [],
+  dated: List<Int> = [],
+  jobs: Int = 0,
+  money: Int = 300,
+}
+
+// This is -1 at the bedrock.
+pub fn Referee.top_level(self, spot: Spot) -> Int {
+  @site.stack(spot).size - @removed.count(place => place.0 == spot) - 1
+}
+
+fn Referee.layer(self, place: Place) -> Layer { @site.stack(place.0)[place.1].layer }
+
+fn price(find: Find) -> Int {
+  match find.kind {
+    :pottery => 5
+    :coin => 10
+    :hearth => 40
+    :grain | :bones => 50
+  }
+}
+
+// Returns how the game's answer has to begin.
+pub fn Referee.follow(edit self, order: Order) -> Text {
+  if order is :date(number) { return @date(number) }
+  if @jobs == 90 { return "Your 30 days are up." }
+  :draw(spot) | :sieve(spot) | :remove(spot) = order else {
+    @jobs = (@jobs + 1).round_up(3)
+    return "The diggers go home."
+  }
+
+  place = (spot, @top_level(spot))
+  if place.1 < 0 { return "There's only bedrock at {spot.letter}." }
+  layer = @layer(place)
+  name = "{layer.kind.name} {layer.number}"
+  var answer = "Removed {name} at {spot.letter}"
+  if order is :draw(_) {
+    fresh = Spot.all
+      .map(other => (other, @top_level(other)))
+      .filter(top => top.1 >= 0 and @layer(top) == layer and not @drawn.has(top))
+    if fresh.is_empty() { return "The top layer at {spot.letter} is already drawn." }
+    @drawn.extend(fresh)
+    answer = "Drew {name} at {fresh.map(top => top.0.letter).join(", ")}."
+  } else if order is :sieve(_) {
+    if @sieved.has(place) { return "The top layer at {spot.letter} is already sieved." }
+    @sieved.push(place)
+    var haul = List<Text>()
+    for find in @site.stack(spot)[place.1].finds {
+      @bagged.push((place, find))
+      haul.push("#{@bagged.size} {find.kind.name} (£{price(find)})")
+    }
+
+    answer =
+      "Sieved {name} at {spot.letter}: {if haul.is_empty() { "nothing" } else { haul.join(", ") }}."
+  } else {
+    @removed.push(place)
+  }
+
+  @jobs += 1
+  answer
+}
+
+fn Referee.date(edit self, number: Int) -> Text {
+  (place, find) = @bagged.get(number - 1) else return "There's no find #{number}."
+  if @dated.has(number) { return "Find #{number} is already dated." }
+  if price(find) > @money {
+    return "The lab wants £{price(find)}, and you don't have it."
+  }
+
+  @money -= price(find)
+  @dated.push(number)
+
+  layer = @layer(place)
+  made = "{find.dating.name}, AD {find.dating.earliest} to {find.dating.latest}"
+  "#{number}, from {layer.kind.name} {layer.number}: {made}. Score: {@score()}."
+}
+
+const no_start = -1
+const no_end = 9999
+
+data Verdict { layer: Layer, is_drawn: Bool, from: Int = no_start, to: Int = no_end }
+
+// Passes the dates from layer to layer until they settle.
+fn Referee.verdicts(self) -> List<Verdict> {
+  var known = Map<Int, Verdict>()
+  for place in @drawn {
+    known[@layer(place).number] = Verdict { layer: @layer(place), is_drawn: true }
+  }
+
+  for number in @dated {
+    (place, find) = @bagged[number - 1]
+    layer = @layer(place)
+    edit verdict = known.get_or_insert(layer.number, Verdict { layer, is_drawn: false })
+    verdict.from = max(verdict.from, find.dating.earliest)
+    if find.kind is :hearth | :grain | :bones { verdict.to = min(verdict.to, find.dating.latest) }
+  }
+
+  loop {
+    before = known.values()
+    for upper in @drawn {
+      for lower in @drawn {
+        if upper.0 != lower.0 or upper.1 <= lower.1 { continue }
+        (over, under) = (@layer(upper).number, @layer(lower).number)
+        known[over].from = max(known[over].from, known[under].from)
+        known[under].to = min(known[under].to, known[over].to)
+      }
+    }
+
+    if known.values() == before { return before }
+  }
+}
+
+fn Verdict.points(self) -> Int {
+  width = if @from == no_start or @to == no_end { no_end } else { @to - @from }
+  for_dates = match width {
+    0..=50 => 10
+    51..=100 => 6
+    101..=200 => 3
+    201..=400 => 1
+    else => 0
+  }
+
+  if not @is_drawn { return for_dates }
+  if @layer.kind == :mosaic { 3 * (for_dates + 1) } else { for_dates + 1 }
+}
+
+fn Verdict.years(self) -> Text {
+  if @from == no_start {
+    return if @to == no_end { "undated" } else { "by {@to}" }
+  }
+
+  if @to == no_end { "{@from} or later" } else { "{@from} to {@to}" }
+}
+
+fn Referee.score(self) -> Int { @verdicts().sum(verdict => verdict.points()) }
+
+fn Referee.status(self) -> Text {
+  if @jobs == 90 { return "The builders are back. You have £{@money}:" }
+  free = (3 - @jobs % 3).with_noun("digger", "diggers")
+  "Day {@jobs / 3 + 1} of 30. {free} free, £{@money}."
+}
+
+// The cells of each row of the table whose heading begins with `heading`.
+fn table_in(text: Str, heading: Str) -> List<List<Text>> {
+  lines = text.lines()
+  start = lines.find_where(line => line.trim().starts_with(heading)) else return []
+  var rows = List<List<Text>>()
+  for line in lines[start + 1..] {
+    if line.is_empty() or line.starts_with("Score") { break }
+    rows.push(line.split_text("  ").map(cell => Text(cell.trim())).filter(cell => cell != ""))
+  }
+
+  rows
+}
+
+// The dated find that a cell such as "#2 charred barley" names.
+fn Referee.cited(self, cell: Str) -> Find? {
+  number = try @dated.first_where(dated => cell == "#{dated} {@bagged[dated - 1].1.dating.name}")
+  @bagged[number - 1].1
+}
+
+fn Referee.check_proved_history(self, text: Str) {
+  rows = table_in(text, "Layer  ")
+  verdicts = @verdicts()
+  expect rows.size == verdicts.size
+  for verdict in verdicts {
+    name =
+      "{verdict.layer.number} {if verdict.is_drawn { verdict.layer.kind.name } else { "undrawn" }}"
+    row = rows.first_where(cells => cells[0] == name) else panic("{name} is missing")
+    expect (row[1], row[4]) == (verdict.years(), "{verdict.points()}")
+    expect (@cited(row[2])?.dating.earliest else no_start) == verdict.from
+    expect (@cited(row[3])?.dating.latest else no_end) == verdict.to
+  }
+}
+
+fn places_in(site: Site) -> List<Place> {
+  Spot.all.flat_map(spot => List.filled_by(site.stack(spot).size, level => (spot, level)))
+}
+
+fn Referee.fate(self, layer: Layer) -> Text {
+  if @verdicts().first_where(verdict => verdict.layer == layer) is some(verdict) {
+    return verdict.years()
+  }
+
+  places = places_in(@site).filter(place => @layer(place) == layer)
+  if @bagged.any(bag => places.has(bag.0)) { return "finds undated" }
+  if places.is_empty() { return "already gone" }
+  if places.all(place => @removed.has(place)) { "DESTROYED" } else { "built over" }
+}
+
+fn perfect_score(site: Site) -> Int {
+  drawn = places_in(site)
+  bagged = drawn.flat_map(place => site.stack(place.0)[place.1].finds.map(find => (place, find)))
+  Referee { site, drawn, bagged, dated: List.filled_by(bagged.size, at => at + 1) }.score()
+}
+
+fn Referee.check_final_report(self, text: Str) {
+  @check_proved_history(text)
+  expect table_in(text, "AD  Layer") == @site.events.map(event => {
+    number = event.layer.number
+    row: List<Text> = ["{@site.years[number]}", "{number}", event.story, @fate(event.layer)]
+    row
+  })
+
+  mosaic = match @verdicts().first_where(verdict => verdict.layer.kind == :mosaic) {
+    some(verdict) => "The mosaic was laid in AD {@site.years[verdict.layer.number]}. Your report says: {verdict.years()}."
+    none => "Nobody drew the mosaic, and now nobody can."
+  }
+
+  (points, perfect) = (@score(), perfect_score(@site))
+  percent = (100 * points + perfect - 1) / perfect
+  expect text.lines().last_items(3)[..2]
+    == [mosaic, "Score: {points}, where endless time and money would get {perfect} ({percent}%)."]
+}
+
+fn referee_a_game(seed: Int) -> Referee {
+  var referee = Referee { site: past.invent(seed) }
+  var dig = Dig(referee.site)
+  for order in random_orders(seed) {
+    text = talk.answer(edit dig, line_for(order)).text
+    start = referee.follow(order)
+    expect text.first_bytes(start.size) == start
+    expect text.lines().last()?.starts_with(referee.status()) == true
+  }
+
+  notes = talk.answer(edit dig, "notes").text
+  referee.check_proved_history(notes)
+  expect notes.contains("Score so far: {referee.score()}\n")
+  referee.check_final_report(report.final_report(dig))
+  referee
+}
+
+test "every answer, the notes and the report agree with the referee" (seed: Int) {
+  _ = referee_a_game(seed)
+}
+
+test "the refereed games reach the last day, the bedrock and the end of the grant" {
+  games = List.filled_by(20, seed => referee_a_game(seed))
+  expect games.any(game => game.jobs == 90)
+  expect games.any(game => Spot.all.any(spot => game.top_level(spot) < 0))
+  expect games.any(game => game.money < 5)
+  expect games.any(game => game.verdicts().any(verdict => not verdict.is_drawn))
+}
