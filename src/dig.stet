@@ -45,7 +45,7 @@ pub type Dig {
   sieved: Set<(Spot, Int)> = Set(),  // spots and levels
   bags: List<Bag> = [],
   pub readonly records: Records = Records {},
-  shifts_used: Int = 0,
+  pub readonly shifts_used: Int = 0,
   pub readonly money: Int = grant,
 }
   claim @left.size == Spot.all.size

@@ -111,6 +111,9 @@ fn date(edit dig: Dig, find_number: Int) -> Text {
 }
 
 fn carry_out(edit dig: Dig, command: Command) -> Text {
+  // An order that's refused costs nothing, and nor does looking.
+  claim if fails or command is :look | :finds | :notes | :help | :finish { identical(dig, old dig) }
+
   match command {
     :work(:draw, spot) => draw(edit dig, spot)
     :work(:sieve, spot) => sieve(edit dig, spot)
@@ -155,6 +158,14 @@ pub data Answer { text: Text, is_finished: Bool = false }
 
 pub fn answer(edit dig: Dig, line: Str) -> Answer {
   claim Dig.truth never called
+
+  // No line loses a record, or wins back time or money, as putting back an earlier dig would.
+  claim (old dig).records.drawings.is_prefix_of(dig.records.drawings)
+  claim (old dig).records.results.is_prefix_of(dig.records.results)
+  claim dig.money <= (old dig).money and dig.shifts_used >= (old dig).shifts_used
+
+  // A line with a mistake in it does nothing.
+  claim if commands.parse failed _ { identical(dig, old dig) }
 
   orders = commands.parse(line) catch mistake {
     return Answer { text: "{explain_mistake(mistake)} Nothing was done.\n{status(dig)}" }

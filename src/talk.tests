@@ -72,3 +72,22 @@ test "any orders can be given, and a report written" (seed: Int, orders: List<Co
 
   expect report.final_report(dig).lines().all(line => line.char_count() <= 80)
 }
+
+test "work that was already done is passed over, and any other refusal skips the rest" {
+  (refused, goes_on) = each(
+    ("sieve b", true),
+    ("date 1", true),
+    ("date 2", false),
+    ("sieve d", false),
+    ("remove d", false),
+  )
+  var dig = Dig(small_site())
+  _ = say(edit dig, "sieve b, date 1")
+  _ = say(edit dig, "{refused}, remove b")
+  expect dig.face(:b)?.layer.kind == if goes_on { :mosaic } else { :fire }
+}
+
+test "the orders after \"finish\" aren't carried out" {
+  var dig = Dig(small_site())
+  expect answer(edit dig, "finish, draw b").is_finished and dig.records.drawings.is_empty()
+}
