@@ -149,8 +149,14 @@ fn Past.live_through(edit self, period: Period, is_villa: Bool) {
   }
 }
 
+spec fn shows_mosaic(site: Site) -> Bool {
+  any stack in site.stacks { stack.last()?.layer.kind == :mosaic }
+}
+
 // The builders' machine takes off all that covers the mosaic at one spot.
 fn Past.uncover_mosaic(edit self) {
+  claim shows_mosaic(@site)
+
   window = @window else panic("every site has a villa")
   level = @site.stack(window).find_where(patch => patch.layer.kind == :mosaic)
     else panic("no pit is sunk at the window")
@@ -178,6 +184,8 @@ fn dates_mosaic(stack: [Patch]) -> Bool {
 
 // The same seed always gives the same site. Sites whose mosaic can't be dated are passed over.
 pub fn invent(seed: Int) -> Site {
+  claim shows_mosaic(result)
+
   var rng = random.new(seed)
   loop {
     site = any_site(edit rng)

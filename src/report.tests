@@ -77,3 +77,9 @@ test "layers whose order isn't proved stay in the order they were drawn" {
   _ = dig.draw(second)
   expect proved_history(dig.records).lines()[1..].map(line => line.first_bytes(3)) == numbers
 }
+
+test "each band of the percentage has its own reception" {
+  bands = [(0, 0), (1, 19), (20, 39), (40, 54), (55, 69), (70, 100)]
+  expect bands.all(((low, high)) => reception(low) == reception(high))
+  expect Set.of(bands.map(((low, _)) => Text(reception(low)))).size == bands.size
+}
