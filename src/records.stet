@@ -152,17 +152,15 @@ fn Records.chain(self, layer_number: Int, direction: Direction) -> List<Int> {
 
   var reached: List<Int> = [layer_number], done = 0
   while done < reached.size {
-    invariant 0 <= done <= reached.size and reached.has(layer_number)
+    // Every step from a layer that's done has been taken.
     invariant every from in reached[..done] {
       every to: Int {
         if is_step(self, direction, from, to) { reached.has(to) }
       }
     }
 
-    spec before = reached
     next = @neighbors(reached[done], direction)
     for at, other in next {
-      invariant before.is_prefix_of(reached)
       invariant every added in next[..at] { reached.has(added) }
 
       reached.push_unique(other)
@@ -225,6 +223,8 @@ pub fn Records.range(self, layer_number: Int) -> Range {
 
   under = @chain(layer_number, :down)
   over = @chain(layer_number, :up)
+
+  // No step leads out of a chain, so no path does.
   prove every dated in @results {
     every path: List<Int> {
       if is_path(self, :down, layer_number, dated.layer_number, path) {
