@@ -193,7 +193,7 @@ fn table_in(text: Str, heading: Str) -> List<List<Text>> {
   start = lines.find_where(line => line.trim().starts_with(heading)) else return []
   var rows = List<List<Text>>()
   for line in lines[start + 1..] {
-    if line.is_empty() or line.starts_with("Score") { break }
+    if not line.contains("  ") { break }
     rows.push(line.split_text("  ").map(cell => Text(cell.trim())).filter(cell => cell != ""))
   }
 
@@ -217,6 +217,60 @@ fn Referee.check_proved_history(self, text: Str) {
     expect (row[1], row[4]) == (verdict.years(), "{verdict.points()}")
     expect (@cited(row[2])?.dating.earliest else no_start) == verdict.from
     expect (@cited(row[3])?.dating.latest else no_end) == verdict.to
+  }
+
+  // A layer is never listed after one that it was drawn under.
+  listed = rows.filter_map(cells => cells[0].cut(' ').0.to_int())
+  for upper in @drawn {
+    for lower in @drawn.filter(place => place.0 == upper.0 and place.1 < upper.1) {
+      expect listed.find(@layer(lower).number) is some(under)
+        and listed.find(@layer(upper).number) is some(over)
+        and under < over
+    }
+  }
+}
+
+fn Referee.check_finds(self, text: Str) {
+  rows = table_in(text, "Find  ")
+  expect rows.size == @bagged.size
+  for at, bag in @bagged {
+    (place, find) = bag
+    layer = @layer(place)
+    expect rows[at][..2] == ["#{at + 1}", "{layer.kind.name} {layer.number} at {place.0.letter}"]
+    if @dated.has(at + 1) {
+      expect rows[at][2..] == [find.dating.name, "{find.dating.earliest} to {find.dating.latest}"]
+    } else {
+      expect rows[at][2..] == [find.kind.name, "£{price(find)} to date"]
+    }
+  }
+}
+
+fn Referee.caption(self, spot: Spot) -> List<Text> {
+  place = (spot, @top_level(spot))
+  patch = @site.stack(spot).get(place.1) else return ["bedrock"]
+  is_drawn_anywhere = @drawn.any(other => @layer(other) == patch.layer)
+  words: List<Text> = [
+    "{patch.layer.kind.name} {patch.layer.number}",
+    if @drawn.has(place) {
+      "drawn"
+    } else if is_drawn_anywhere {
+      "part drawn"
+    } else {
+      "not drawn"
+    },
+  ]
+  if @sieved.has(place) { return words + ["sieved"] }
+  words + patch.finds.filter(find => find.shows).map(find => "*{find.kind.glimpse}*")
+}
+
+// Each spot has 13 columns, and the status line comes last.
+fn Referee.check_captions(self, text: Str) {
+  lines = text.lines()
+  start = lines.find_where(line => line.contains("[A]")) else panic("the spots have no letters")
+  for at, spot in Spot.all {
+    cells =
+      lines[start + 1..lines.size - 1].map(line => Text(line.pad_end(78)[13 * at..][..13].trim()))
+    expect cells.filter(cell => cell != "") == @caption(spot)
   }
 }
 
@@ -270,6 +324,8 @@ fn referee_a_game(seed: Int) -> Referee {
     expect text.lines().last()?.starts_with(referee.status()) == true
   }
 
+  referee.check_captions(talk.answer(edit dig, "look").text)
+  referee.check_finds(talk.answer(edit dig, "finds").text)
   notes = talk.answer(edit dig, "notes").text
   referee.check_proved_history(notes)
   expect notes.contains("Score so far: {referee.score()}\n")
