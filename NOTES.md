@@ -10,11 +10,14 @@ The brief is short, so these were decided here.
 
 ## Rules that must always hold
 1. I can't remove a layer while another covers it at that spot.
-2. What I destroy without recording it never counts, and what I have recorded is never lost.
+2. What I destroy without recording it never counts, and what I have recorded is never lost:
+   every layer that I drew or dated is in the report, and the score counts those alone.
 3. Every date range in the report follows from my recorded finds and layer order.
 4. Every date range in the report contains the true year.
 5. I get thirty days and one grant, no more, and an order that's refused costs me nothing.
 6. Every site has a mosaic showing on the first day, and my records can get it dated.
+7. A find is bagged once, and paid for once.
+8. Until the final report, I'm told nothing that I haven't uncovered, sieved out or paid to date.
 
 ## Other rules
 The game's `help` gives the orders, the kinds of evidence and the points.
@@ -29,6 +32,8 @@ The game's `help` gives the orders, the kinds of evidence and the points.
   was refused because that work was already done.
 - The end of the input ends the dig, as `finish` does. A game isn't saved.
 - Layer numbers are shuffled, and the notes are sorted by what's proved, so neither gives away the
-  true order.
+  true order. Layers with the same range are listed by how many were drawn under them, and then as
+  they were recorded, drawn ones first.
+- An uncovered layer shows how thick it is at that spot, but not what lies under it.
 - On every site, the finds at some one spot can date the mosaic to within 100 years.
 - The closing percentage compares the score with that for drawing and dating everything, rounded up.

@@ -25,22 +25,50 @@ They record the fire at spot B before it's destroyed, and date its charred barle
     107 fire  955 to 1045  #2 charred barley  #2 charred barley    7
 
 ## What's proved
+The proofs cover calls that return. None says that the game never panics, or that it always finds a
+site.
+
+**Digging**
+- A mosaic shows on the first day.
 - Removing takes the one layer that nothing covers at that spot, and records nothing.
-- Only a layer that's uncovered and still in the ground can be drawn or give up its finds, and only
-  a bagged find can be dated. No record is ever lost.
-- The report's findings include only layers that were drawn or had a find dated.
+- Only a layer that's uncovered and still in the ground can be drawn or give up its finds. Drawing
+  records it wherever it's uncovered. Sieving bags all its finds at that spot, and no find is ever
+  bagged twice. No record is ever lost.
+- Each job uses one of the 90 digger-days. While any are left, an uncovered layer can be removed,
+  and can be drawn or sieved if it hasn't been.
+- A bagged find can be dated once, at its fixed price, if what's left of the £300 covers that.
+  Nothing else costs money.
+- A refused order changes nothing, nor does a line that's rejected as a mistake, and no line wins
+  back time or money. Turning a line into the right orders is only tested.
+
+**The findings and the score**
+- The findings have each layer that was drawn or had a find dated, once, and no other.
 - Each of their date ranges follows from the records: it holds in every history that agrees with
   the drawings and the lab results. It also contains the true year.
-- Each job uses one of the 90 digger-days, the lab is paid from the one grant and never on credit,
-  and a refused job or dating changes nothing.
+- Each dated find narrows every range that a chain of drawings ties it to.
+- The score is the sum of the findings' points, by the rule in `help`. That's the number after
+  "Score" in the notes, in the lab's answer and at the end of the final report.
+- The table of what your records prove, in the notes and the final report, is made from one row for
+  each finding. The proof stops there: the words in a row and their layout are only tested.
+
+**Keeping the truth back**
+- Only the final report asks the dig for the true site, and no order is taken after it.
+- Until then, the code that prints gets the records, the face of each top layer and the labels on
+  the bags, and the notes get the records alone. None of those has a field for a true year or an
+  undated find's dates, and a face shows no hidden find. That nothing else slips out through them,
+  or through a refusal, is only tested.
 
 ## What's checked as it runs
 As a site is invented, each layer is checked to be no older than those before it, and to hold only
-finds that it could have held. The proof about true years rests on that.
+finds that it could have held. The proof about true years rests on that. A site is passed over
+unless the finds at one spot pin its mosaic down to a century.
 
 ## What's only tested
-- That each range is as narrow as the records allow, against a simple model.
-- The points, the pictures, the reading of orders, and that the findings are printed faithfully.
-  test/run.sh checks the printed ranges against the printed years on 100 sites.
-- That a mosaic shows on the first day, and can be dated to a century within the days and the grant.
+- What's printed. src/referee.tests follows random games with a plain model of the rules, and checks
+  the answer to each job and dating, the captions, the list of finds, the notes, and the final
+  report's two tables, mosaic and percentage. test/run.sh checks the printed ranges against the
+  printed years on 100 sites. The pictures and the reading of orders have examples.
+- That the dig gives nothing away. src/secrets.tests plays each game again on a twin site, with other
+  years, other buried layers and other undated finds, and expects the same text up to the report.
+- That the mosaic can be dated to a century within the days and the grant.
 - That careful digging beats treasure hunting, by playing whole games in several styles.
