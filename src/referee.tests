@@ -304,7 +304,10 @@ fn Referee.check_final_report(self, text: Str) {
   })
 
   mosaic = match @verdicts().first_where(verdict => verdict.layer.kind == :mosaic) {
-    some(verdict) => "The mosaic was laid in AD {@site.years[verdict.layer.number]}. Your report says: {verdict.years()}."
+    some(verdict) => {
+      year = @site.years[verdict.layer.number]
+      "The mosaic was laid in AD {year}. Your report says: {verdict.years()}."
+    }
     none => "Nobody drew the mosaic, and now nobody can."
   }
 
