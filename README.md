@@ -39,7 +39,7 @@ site.
 - A bagged find can be dated once, at its fixed price, if what's left of the £300 covers that.
   Nothing else costs money.
 - A refused order changes nothing, nor does a line that's rejected as a mistake, and no line wins
-  back time or money. Turning a line into the right orders is only tested.
+  back time or money. That a typed line does the jobs that it names is only tested.
 
 **The findings and the score**
 - The findings have each layer that was drawn or had a find dated, once, and no other.
