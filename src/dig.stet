@@ -138,7 +138,7 @@ pub fn Dig.new(take site: Site) -> Dig {
   claim result.day() == 1 and result.free_diggers() == 3
   claim identical(result.site, site)
   claim every spot: Spot { result.remaining(spot) == site.stack(spot) }
-  claim result.records == Records {} and result.bags.is_empty()
+  claim result.records == Records {} and result.bags.is_empty() and result.sieved.is_empty()
 
   left: List<Size> = site.stacks.map(stack => stack.size)
   Dig { site, left }
@@ -193,9 +193,21 @@ pub fn Dig.truth(self) -> Truth {
   Truth { site: @site, still_buried }
 }
 
-pub fn Dig.is_top_drawn(self, spot: Spot) -> Bool { @records.is_drawn_at(spot, @top_level(spot)) }
+pub fn Dig.is_top_drawn(self, spot: Spot) -> Bool {
+  // A drawing of any other layer, or of this one at another spot, doesn't count.
+  claim result == @records.drawings.any(drawing => {
+    drawing.spot == spot and drawing.level == @left[Int(spot)] - 1
+  })
 
-pub fn Dig.is_top_sieved(self, spot: Spot) -> Bool { @sieved.has((spot, @top_level(spot))) }
+  @records.is_drawn_at(spot, @top_level(spot))
+}
+
+pub fn Dig.is_top_sieved(self, spot: Spot) -> Bool {
+  // Nor does sieving any other patch.
+  claim result == @sieved.has((spot, @left[Int(spot)] - 1))
+
+  @sieved.has((spot, @top_level(spot)))
+}
 
 pub fn Dig.day(self) -> Int { @shifts_used / diggers + 1 }
 
@@ -229,7 +241,7 @@ pub fn Dig.remove(edit self, spot: Spot) -> Layer {
     other == spot or @remaining(other) == (old self).remaining(other)
   }
 
-  claim @records == old @records and @bags == old @bags
+  claim @records == old @records and @bags == old @bags and identical(@sieved, old @sieved)
 
   layer = @workface(spot).layer
   @left[Int(spot)] -= 1
@@ -241,6 +253,7 @@ pub fn Dig.remove(edit self, spot: Spot) -> Layer {
 pub fn Dig.draw(edit self, spot: Spot) -> List<Spot> {
   claim if fails { identical(self, old self) } else { @shifts_used == old @shifts_used + 1 }
   claim @left == old @left and @bags == old @bags and @records.results == old @records.results
+  claim identical(@sieved, old @sieved)
 
   // An uncovered layer can be drawn while there's time, and then it's on record wherever it shows.
   claim if not (old self).is_over()
@@ -338,7 +351,7 @@ pub fn Dig.date(edit self, find_number: Int) -> LabResult {
   }
 
   claim @records.drawings == old @records.drawings and @bags == old @bags
-  claim @left == old @left and @shifts_used == old @shifts_used
+  claim @left == old @left and @shifts_used == old @shifts_used and identical(@sieved, old @sieved)
 
   if not 1 <= find_number <= @bags.size { fail Refusal.no_such_find(find_number) }
   if @records.result_for(find_number) is not none { fail Refusal.already_dated(find_number) }
@@ -356,6 +369,7 @@ pub fn Dig.end_day(edit self) {
   claim if fails { identical(self, old self) } else { @day() == (old self).day() + 1 }
   claim if succeeds { @free_diggers() == 3 }
   claim @left == old @left and @records == old @records and @bags == old @bags
+  claim identical(@sieved, old @sieved)
 
   if @is_over() { fail Refusal.time_is_up }
   @shifts_used += @free_diggers()
