@@ -7,6 +7,13 @@ The brief is short, so these were decided here.
 - **What records the order of layers?** Drawing. Two layers are in a known order when both were
   drawn at the same spot, or a chain of such pairs joins them. Having seen it on screen is no record.
 - **Is the money daily?** No. There's one grant for the whole dig, to spend on any day.
+- **May the trench show where the bedrock is?** It does. A layer that lies right on the bedrock has
+  no dots under it, as with the mosaic on site 2, so a player can tell without digging. That's an
+  exception to rule 8. Dots under every layer would hide it.
+- **Should a removal that may be a slip be questioned?** It isn't. D is a spot and also the letter
+  for "draw", so `r a d b`, with its comma left out, destroys the top layers at A, D and B.
+- **Should `next` end a day on which nobody has worked?** It does, so `dsr b, next` takes two days:
+  the third job ends the first, and `next` gives up the second. It could be refused there.
 
 ## Rules that must always hold
 1. I can't remove a layer while another covers it at that spot.
@@ -34,6 +41,7 @@ The game's `help` gives the orders, the kinds of evidence and the points.
 - Layer numbers are shuffled, and the notes are sorted by what's proved, so neither gives away the
   true order. Layers with the same range are listed by how many were drawn under them, and then as
   they were recorded, drawn ones first.
-- An uncovered layer shows how thick it is at that spot, but not what lies under it.
+- An uncovered layer shows how thick it is at that spot, and whether it lies on the bedrock,
+  but not which layers lie under it.
 - On every site, the finds at some one spot can date the mosaic to within 100 years.
 - The closing percentage compares the score with that for drawing and dating everything, rounded up.

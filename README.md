@@ -39,13 +39,13 @@ site.
 - A bagged find can be dated once, at its fixed price, if what's left of the £300 covers that.
   Nothing else costs money.
 - A refused order changes nothing, nor does a line that's rejected as a mistake, and no line wins
-  back time or money. That a typed line does the jobs that it names is only tested.
+  back time or money. That a typed line does the jobs that it names, and no others, is only tested.
 
 **The findings and the score**
 - The findings have each layer that was drawn or had a find dated, once, and no other.
 - Each of their date ranges follows from the records: it holds in every history that agrees with
   the drawings and the lab results. It also contains the true year.
-- Each dated find narrows every range that a chain of drawings ties it to.
+- No dated find is wasted: each range is as narrow as the finds that the drawings tie to it allow.
 - The score is the sum of the findings' points, by the rule in `help`. That's the number after
   "Score" in the notes, in the lab's answer and at the end of the final report.
 - The table of what your records prove, in the notes and the final report, is made from one row for
