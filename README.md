@@ -24,6 +24,11 @@ They record the fire at spot B before it's destroyed, and date its charred barle
     Layer     Years AD     Not before         Not after          Pts
     107 fire  955 to 1045  #2 charred barley  #2 charred barley    7
 
+Put a comma between orders. If you type a space instead, the line does nothing. Since `d` is both a
+spot and short for `draw`, a `d` between two spots counts as such a slip, as in `r a d b`. There's one
+limit, so that `draw a b c d e f` works: `r c d e` always means three spots, even if you meant
+`r c, d e`.
+
 ## What's proved
 The proofs cover calls that return. None says that the game never panics, or that it always finds a
 site.

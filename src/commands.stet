@@ -13,6 +13,7 @@ pub type Mistake =
   | unknown_order(Text)
   | needs_spot(order: Text)
   | not_a_spot(Text)
+  | spot_or_draw
   | needs_find
   | not_a_number(Text)
   | takes_nothing(order: Text)
@@ -35,6 +36,15 @@ fn jobs_named(word: Str) -> List<Job>? {
   if jobs.map(job => "{job.letter}").join("") == word { jobs } else { none }
 }
 
+// A "d" between two spots may be a "draw" that has lost its comma, as in "r a d b". The run "c d e"
+// is let through, so that the spots can be listed in order.
+fn could_be_draw(words: [Str], at: Size) -> Bool {
+  if words[at] != "d" or at == 0 or at == words.size - 1 { return false }
+  before = Spot.from_name(words[at - 1]) else return false
+  after = Spot.from_name(words[at + 1]) else return false
+  (before, after) != (:c, :e)
+}
+
 fn parse_order(order: Str, arguments: [Str]) -> List<Command> {
   var commands = List<Command>()
   if plain_command(order) is some(command) {
@@ -48,8 +58,9 @@ fn parse_order(order: Str, arguments: [Str]) -> List<Command> {
   } else {
     jobs = jobs_named(order) else fail Mistake.unknown_order(order)
     if arguments.is_empty() { fail Mistake.needs_spot(order) }
-    for word in arguments {
+    for at, word in arguments {
       spot = Spot.from_name(word) else fail Mistake.not_a_spot(word)
+      if could_be_draw(arguments, at) { fail Mistake.spot_or_draw }
       for job in jobs { commands.push(:work(job, spot)) }
     }
   }

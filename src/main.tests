@@ -3,6 +3,17 @@ import server/scenarios { run_command }
 
 fn with_game(scene: fn()) { scenarios.run(main, autostart: false, scene) }
 
+// What site 7 answers to some lines, without the opening, the pictures or the final report.
+fn answers_to(lines: [Str]) -> List<Text> {
+  game = run_command("--site 7", input: "{lines.join("\n")}\n")
+  expect game.exit_code == 0 and game.stderr == ""
+  (_, some(rest)) = game.stdout.cut_text("Your orders?\n") else panic("there's no prompt")
+  (answers, some(_)) = rest.cut_text("\nTHE FINAL REPORT") else panic("there's no report")
+  answers.split_text("\n\n")
+    .filter(paragraph => not paragraph.contains("[A]"))
+    .flat_map(paragraph => paragraph.lines().map(line => Text(line)))
+}
+
 test "the game ends with its report, at \"finish\" or the end of the input" with scenarios {
   with_game(() => {
     game = run_command("--site 7", input: "draw c\n")
@@ -29,5 +40,38 @@ test "a site has to be a number" with scenarios {
 test "control characters aren't echoed" with scenarios {
   with_game(() => {
     expect not run_command("--site 7", input: "\u{1b}[2J\n").stdout.contains("\u{1b}")
+  })
+}
+
+test "a missing comma before \"d\" destroys nothing" with scenarios {
+  with_game(() => {
+    doubt = `"d" there could be spot D or "draw". Split the order with a comma. Nothing was done.`
+    prompt = "Day 1 of 30. 3 diggers free, £300. Your orders?"
+    lines =
+      answers_to(["r a d b", "S B D B, r b", "r d d d", "d a, r a d e x", "r a d x", "r a, d b"])
+    expect lines[..8] == [doubt, prompt, doubt, prompt, doubt, prompt, doubt, prompt]
+    expect lines[8..] == [
+      "\"x\" isn't a spot. They're A to F, and a comma goes between orders. Nothing was done.",
+      prompt,
+      "Removed fire 107 at A, undrawn. Under it is rubbish 108 *pottery*.",
+      "Drew fire 107 at B.",
+      "Day 1 of 30. 1 digger free, £300. Your orders?",
+    ]
+  })
+}
+
+test "spot D can be first or last in a list, or between C and E" with scenarios {
+  with_game(() => {
+    expect answers_to(["s c d e", "r d a, r b d"]) == [
+      "Sieved mosaic 126 at C: nothing.",
+      "Sieved fire 106 at D: nothing.",
+      "Sieved fire 106 at E: nothing.",
+      "Day 2 of 30. 3 diggers free, £300. Your orders?",
+      "Removed fire 106 at D, undrawn. Under it is floor 128 *pottery*.",
+      "Removed fire 107 at A, undrawn. Under it is rubbish 108 *pottery*.",
+      "Removed fire 107 at B, undrawn. Under it is rubbish 108 *pottery*.",
+      "Removed floor 128 at D, undrawn. Under it is fire 107.",
+      "Day 3 of 30. 2 diggers free, £300. Your orders?",
+    ]
   })
 }

@@ -148,6 +148,7 @@ fn explain_mistake(mistake: Mistake) -> Text {
     :unknown_order(word) => "\"{word}\" isn't an order. Try \"help\"."
     :needs_spot(order) => "Say where, as in \"{order} a\"."
     :not_a_spot(word) => "\"{word}\" isn't a spot. They're A to F, and a comma goes between orders."
+    :spot_or_draw => "\"d\" there could be spot D or \"draw\". Split the order with a comma."
     :needs_find => "Say which find, as in \"date 1\"."
     :not_a_number(word) => "\"{word}\" isn't the number of a find."
     :takes_nothing(order) => "Nothing goes after \"{order}\"."
