@@ -21,7 +21,7 @@ pub type Mistake =
 table plain_command(word: Str) -> Command? {
   "next" or "n"       => :next
   "look" or "l"       => :look
-  "finds" or "f"      => :finds
+  "finds"             => :finds
   "notes" or "report" => :notes
   "help" or "?"       => :help
   "finish" or "quit"  => :finish

@@ -45,6 +45,36 @@ test "the leftmost mistake is reported" {
   expect parse(each("darw a d b", "darw a, r a d b")) fails :unknown_order("darw")
 }
 
+test "\"f\" is only a spot" {
+  expect parse(each("f", "F", "f a", "dsr b, f")) fails :unknown_order("f")
+  expect parse("s b f") == [:work(:sieve, :b), :work(:sieve, :f)]
+}
+
+fn is_read(line: Str) -> Bool {
+  _ = parse(line) catch _ { return false }
+  true
+}
+
+// Every letter is tried as an order, so that a new short form can't clash with a spot unnoticed.
+fn short_orders() -> List<Text> {
+  names = "draw sieve remove ds dr sr dsr date next look finds notes report help finish quit ?"
+  letters = "a b c d e f g h i j k l m n o p q r s t u v w x y z"
+  endings = ["", " 1", " #2", " a", " b", " c", " d", " e", " f", " c d", " d e", " e c", " c d e"]
+  words = names.words().list() + letters.words().list()
+  words.flat_map(word => endings.map(ending => "{word}{ending}")).filter(order => is_read(order))
+}
+
+test "a space for the comma between two orders spoils the line, unless it makes \"c d e\"" {
+  orders = short_orders()
+  expect orders.has("r c") and orders.has("d e") and orders.has("next")
+  for first in orders {
+    for second in orders {
+      line = "{first} {second}"
+      expect (line, is_read(line)) == (line, first.ends_with(" c") and second.starts_with("d e"))
+    }
+  }
+}
+
 test "any line is read or refused" (line: Text) {
   commands = parse(line) catch _ { return }
   expect commands.size <= 3 * line.size

@@ -75,3 +75,19 @@ test "spot D can be first or last in a list, or between C and E" with scenarios 
     ]
   })
 }
+
+test "\"f\" is a spot, and isn't short for \"finds\"" with scenarios {
+  with_game(() => {
+    expect answers_to(["dsr b, f", "s b f, finds"]) == [
+      "\"f\" isn't an order. Try \"help\". Nothing was done.",
+      "Day 1 of 30. 3 diggers free, £300. Your orders?",
+      "Sieved fire 107 at B: #1 pottery (£5), #2 grain (£50).",
+      "Sieved fire 106 at F: #3 pottery (£5).",
+      "Find  From           What     Made AD",
+      "  #1  fire 107 at B  pottery  £5 to date",
+      "  #2  fire 107 at B  grain    £50 to date",
+      "  #3  fire 106 at F  pottery  £5 to date",
+      "Day 1 of 30. 1 digger free, £300. Your orders?",
+    ]
+  })
+}
