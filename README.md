@@ -29,6 +29,9 @@ spot and short for `draw`, a `d` between two spots counts as such a slip, as in 
 limit, so that `draw a b c d e f` works: `r c d e` always means three spots, even if you meant
 `r c, d e`.
 
+A day ends by itself with its third job, so the `next` in `dsr b, next` is refused. On a line of its
+own, `next` gives up the day that the prompt shows.
+
 ## What's proved
 The proofs cover calls that return. None says that the game never panics, or that it always finds a
 site.

@@ -91,3 +91,59 @@ test "\"f\" is a spot, and isn't short for \"finds\"" with scenarios {
     ]
   })
 }
+
+const fire_at_b_is_dug: List<Text> = [
+  "Drew fire 107 at A, B.",
+  "Sieved fire 107 at B: #1 pottery (£5), #2 grain (£50).",
+  "Removed fire 107 at B. Under it is rubbish 108 *pottery*.",
+]
+
+test "\"next\" is refused after the day's last job, but not on a line of its own" with scenarios {
+  with_game(() => {
+    expect answers_to(["dsr b, next", "next"])
+      == fire_at_b_is_dug + [
+        "That day has already ended.",
+        "Day 2 of 30. 3 diggers free, £300. Your orders?",
+        "The diggers go home.",
+        "Day 3 of 30. 3 diggers free, £300. Your orders?",
+      ]
+  })
+}
+
+test "each \"next\" is refused until somebody works, and the line goes on" with scenarios {
+  with_game(() => {
+    expect answers_to(["dsr b, date 2, d a, next, next, s a"])
+      == fire_at_b_is_dug + [
+        "#2, from fire 107: charred barley, AD 955 to 1045. Score: 7.",
+        "The top layer at A is already drawn.",
+        "That day has already ended.",
+        "That day has already ended.",
+        "Sieved fire 107 at A: nothing.",
+        "Day 2 of 30. 2 diggers free, £250. Your orders?",
+      ]
+    expect answers_to(["dsr b, d b, next, next"])
+      == fire_at_b_is_dug + [
+        "Drew rubbish 108 at B.",
+        "The diggers go home.",
+        "The diggers go home.",
+        "Day 4 of 30. 3 diggers free, £300. Your orders?",
+      ]
+  })
+}
+
+test "once a job has ended day 30, \"next\" is told that the time is up" with scenarios {
+  with_game(() => {
+    lines = answers_to(["next" + ", next".repeat(28), "dsr b, next, date 2"])
+    expect lines[..29].all(line => line == "The diggers go home.")
+    expect lines[29] == "Day 30 of 30. 3 diggers free, £300. Your orders?"
+    expect lines[30..]
+      == fire_at_b_is_dug + [
+        "Your 30 days are up.",
+        "The rest of the line was skipped.",
+        "Find  From           What     Made AD",
+        "  #1  fire 107 at B  pottery  £5 to date",
+        "  #2  fire 107 at B  grain    £50 to date",
+        "The builders are back. You have £300: \"date\" any last finds, then \"finish\".",
+      ]
+  })
+}

@@ -173,9 +173,16 @@ pub fn answer(edit dig: Dig, line: Str) -> Answer {
   }
 
   first_day = dig.day()
-  var text = ""
+  var text = "", last_job_ended_day = false
   for at, command in orders {
     if command == :finish { return Answer { text, is_finished: true } }
+
+    // In "dsr b, next", the player means the day that the jobs took, and not the one after it.
+    if command == :next and last_job_ended_day and not dig.is_over() {
+      text += "That day has already ended.\n"
+      continue
+    }
+
     text += carry_out(edit dig, command) catch refusal {
       text += "{explain_refusal(refusal)}\n"
 
@@ -184,6 +191,8 @@ pub fn answer(edit dig: Dig, line: Str) -> Answer {
       if at + 1 < orders.size { text += "The rest of the line was skipped.\n" }
       break
     }
+
+    if command is :work(_, _) { last_job_ended_day = dig.free_diggers() == diggers }
   }
 
   if dig.day() != first_day {

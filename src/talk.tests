@@ -91,3 +91,18 @@ test "the orders after \"finish\" aren't carried out" {
   var dig = Dig(small_site())
   expect answer(edit dig, "finish, draw b").is_finished and dig.records.drawings.is_empty()
 }
+
+test "nothing but work lets \"next\" follow the job that ended a day" {
+  last_job = each("draw a", "sieve a", "remove a")
+  between = each("", "look", "finds", "notes", "help", "date 1 1", "draw c", "sieve b", "n")
+  var dig = Dig(small_site())
+  _ = say(edit dig, "ds b")
+  expect say(edit dig, "{last_job}, {between}, next").has("That day has already ended.")
+  expect (dig.day(), dig.free_diggers()) == (2, 3)
+}
+
+test "a job that was already done ends no day, so \"next\" can follow it" {
+  var dig = Dig(small_site())
+  _ = say(edit dig, "dsr b")
+  expect say(edit dig, "draw c, next").last() == "Day 3 of 30. 3 diggers free, £300. Your orders?"
+}
