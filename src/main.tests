@@ -147,3 +147,20 @@ test "once a job has ended day 30, \"next\" is told that the time is up" with sc
       ]
   })
 }
+
+test "a dating that the grant can't cover skips the rest of its line" with scenarios {
+  with_game(() => {
+    lines = answers_to([
+      "sr b" + ", sr b".repeat(12),
+      "sr e" + ", sr e".repeat(7),
+      "sr d" + ", sr d".repeat(15),
+      "date 2 15 21 28 8 12 24, r c",
+    ])
+    expect lines.last_items(4) == [
+      "#12, from floor 109: baked hearth, AD 108 to 158. Score: 38.",
+      "The lab wants £40, and you don't have it.",
+      "The rest of the line was skipped.",
+      "Day 25 of 30. 1 digger free, £20. Your orders?",
+    ]
+  })
+}
