@@ -107,6 +107,32 @@ pub fn Referee.follow(edit self, order: Order) -> Text {
   answer
 }
 
+const skipped = "The rest of the line was skipped."
+
+// Returns how each line of the answer has to begin, up to the picture or the prompt.
+fn Referee.follow_line(edit self, orders: [Order]) -> List<Text> {
+  var answers = List<Text>(), days_ended_by_jobs = List<Int>()
+  for at, order in orders {
+    if order == :next and @jobs < 90 and days_ended_by_jobs.any(day => @jobs == 3 * day) {
+      answers.push("That day has already ended.")
+      continue
+    }
+
+    (jobs_before, money_before) = (@jobs, @money)
+    answer = @follow(order)
+    answers.push(answer)
+    if order != :next and @jobs / 3 > jobs_before / 3 { days_ended_by_jobs.push(@jobs / 3) }
+
+    is_refused = (@jobs, @money) == (jobs_before, money_before)
+    if is_refused and not answer.contains(" is already ") {
+      if at + 1 < orders.size { answers.push(skipped) }
+      break
+    }
+  }
+
+  answers
+}
+
 fn Referee.date(edit self, number: Int) -> Text {
   (place, find) = @bagged.get(number - 1) else return "There's no find #{number}."
   if @dated.has(number) { return "Find #{number} is already dated." }
@@ -346,4 +372,40 @@ test "the refereed games reach the last day, the bedrock and the end of the gran
   expect games.any(game => Spot.all.any(spot => game.top_level(spot) < 0))
   expect games.any(game => game.money < 5)
   expect games.any(game => game.verdicts().any(verdict => not verdict.is_drawn))
+}
+
+// Plays with several orders on each line, and returns the answers that the referee expected.
+fn referee_shared_lines(seed: Int) -> List<Text> {
+  var referee = Referee { site: past.invent(seed) }
+  var dig = Dig(referee.site), answers = List<Text>(), waiting = random_orders(seed)
+  while not waiting.is_empty() {
+    orders = waiting.first_items(2 + seed.floor_mod(7))
+    text = talk.answer(edit dig, orders.map(order => line_for(order)).join(", ")).text
+    lines = text.lines()
+    starts = referee.follow_line(orders)
+    for at, start in starts { expect lines[at].first_bytes(start.size) == start }
+    expect lines.size == starts.size + 1 or lines[starts.size] == ""
+    expect lines.last()?.starts_with(referee.status()) == true
+    answers.append(starts)
+
+    // Orders that were skipped are typed again, or no game would reach the end of the grant.
+    waiting.remove_range(0, starts.count(start => start != skipped))
+  }
+
+  referee.check_final_report(report.final_report(dig))
+  answers
+}
+
+test "orders that share a line agree with the referee" (seed: Int) {
+  _ = referee_shared_lines(seed)
+}
+
+test "the shared lines reach a refused \"next\", and each refusal that skips the rest" {
+  answers = List.filled_by(40, seed => referee_shared_lines(seed)).flat_map(game => game)
+  expect answers.has("That day has already ended.")
+  for refusal in ["Your 30 days", "There's only bedrock", "There's no find", "The lab wants"] {
+    expect any at in 1..answers.size {
+      answers[at - 1].starts_with(refusal) and answers[at] == skipped
+    }
+  }
 }
