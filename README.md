@@ -25,8 +25,8 @@ They record the fire at spot B before it's destroyed, and date its charred barle
     107 fire  955 to 1045  #2 charred barley  #2 charred barley    7
 
 Put a comma between orders. If you type a space instead, the line does nothing. Since `d` is both a
-spot and short for `draw`, a `d` between two spots counts as such a slip, as in `r a d b`. There's one
-limit, so that `draw a b c d e f` works: `r c d e` always means three spots, even if you meant
+spot and short for `draw`, a `d` between two spots counts as such a slip, as in `r a d b`. There's
+one limit, so that `draw a b c d e f` works: `r c d e` always means three spots, even if you meant
 `r c, d e`.
 
 A day ends by itself with its third job, so the `next` in `dsr b, next` is refused. On a line of its
@@ -46,8 +46,17 @@ site.
   and can be drawn or sieved if it hasn't been.
 - A bagged find can be dated once, at its fixed price, if what's left of the £300 covers that.
   Nothing else costs money.
-- A refused order changes nothing, nor does a line that's rejected as a mistake, and no line wins
-  back time or money. That a typed line does the jobs that it names, and no others, is only tested.
+
+**Typing orders**
+- A refused job or dating changes nothing, nor does a line that's rejected as a mistake, and no line
+  wins back time or money. That a typed line does the jobs that it names, and no others, is only
+  tested.
+- After a refused job or dating, the rest of the line spends no time or money, unless that work was
+  already done.
+- The words of two orders never pass as one order, unless they read `c d e` where they meet.
+  Splitting a line into words, and rejecting all of it for one mistake, are only tested.
+- `next` never gives up a whole day that a job on the same line has only just brought on. That any
+  other `next` is carried out is only tested.
 
 **The findings and the score**
 - The findings have each layer that was drawn or had a find dated, once, and no other.
@@ -74,8 +83,9 @@ unless the finds at one spot pin its mosaic down to a century.
 ## What's only tested
 - What's printed. src/referee.tests follows random games with a plain model of the rules, and checks
   the answer to each job and dating, the captions, the list of finds, the notes, and the final
-  report's two tables, mosaic and percentage. test/run.sh checks the printed ranges against the
-  printed years on 100 sites. The pictures and the reading of orders have examples.
+  report's two tables, mosaic and percentage. It plays with one order on a line, and with several.
+  test/run.sh checks the printed ranges against the printed years on 100 sites. The pictures and the
+  reading of orders, including which mistake is reported, have examples.
 - That the dig gives nothing away. src/secrets.tests plays each game again on a twin site, with other
   years, other buried layers and other undated finds, and expects the same text up to the report.
 - That the mosaic can be dated to a century within the days and the grant.

@@ -45,7 +45,35 @@ fn could_be_draw(words: [Str], at: Size) -> Bool {
   (before, after) != (:c, :e)
 }
 
+// Whether the words between two commas are accepted.
+spec fn is_order(order: Str, arguments: [Str]) -> Bool {
+  if plain_command(order) is not none { return arguments.is_empty() }
+  if arguments.is_empty() { return false }
+  if order == "date" {
+    return every word in arguments { word.trim_prefix("#").to_int() is not none }
+  }
+
+  jobs_named(order) is not none
+    and (every word in arguments { Spot.from_name(word) is not none })
+    and every at in 1..arguments.size - 1 {
+      if arguments[at] == "d" { arguments[at - 1] == "c" and arguments[at + 1] == "e" }
+    }
+}
+
+// Words that make two orders, with a comma before the one at `gap`, don't also make one order,
+// unless they read "c d e" there.
+pub proof fn a_lost_comma_is_noticed(words: [Str], gap: Size) {
+  require 0 < gap < words.size
+  claim if is_order(words[0], words[1..gap])
+      and is_order(words[gap], words[gap + 1..])
+      and is_order(words[0], words[1..]) {
+    words[gap - 1] == "c" and words[gap] == "d" and words.get(gap + 1) == "e"
+  }
+}
+
 fn parse_order(order: Str, arguments: [Str]) -> List<Command> {
+  claim succeeds == is_order(order, arguments)
+
   var commands = List<Command>()
   if plain_command(order) is some(command) {
     if not arguments.is_empty() { fail Mistake.takes_nothing(order) }

@@ -155,6 +155,19 @@ fn explain_mistake(mistake: Mistake) -> Text {
   }
 }
 
+spec fn only_repeats_were_refused() -> Bool {
+  every carry_out(_, _) failed refusal {
+    refusal is :already_drawn(_) | :already_sieved(_) | :already_dated(_)
+  }
+}
+
+// Each job on this line so far was over before that many shifts had been used.
+spec fn jobs_ended_before(shifts: Int) -> Bool {
+  every carry_out(then, command) returned _ {
+    if command is :work(_, _) { then.shifts_used < shifts }
+  }
+}
+
 pub data Answer { text: Text, is_finished: Bool = false }
 
 pub fn answer(edit dig: Dig, line: Str) -> Answer {
@@ -168,6 +181,14 @@ pub fn answer(edit dig: Dig, line: Str) -> Answer {
   // A line with a mistake in it does nothing.
   claim if commands.parse failed _ { identical(dig, old dig) }
 
+  // Nothing follows a job or a dating that was refused, unless that work was already done.
+  claim before carry_out(_, _) { only_repeats_were_refused() }
+
+  // "next" never gives up a whole day that a job on this line has only just brought on.
+  claim before Dig.end_day(now) {
+    if now.free_diggers() == 3 and not now.is_over() { jobs_ended_before(now.shifts_used) }
+  }
+
   orders = commands.parse(line) catch mistake {
     return Answer { text: "{explain_mistake(mistake)} Nothing was done.\n{status(dig)}" }
   }
@@ -175,6 +196,10 @@ pub fn answer(edit dig: Dig, line: Str) -> Answer {
   first_day = dig.day()
   var text = "", last_job_ended_day = false
   for at, command in orders {
+    invariant only_repeats_were_refused()
+    invariant jobs_ended_before(dig.shifts_used + 1)
+    invariant last_job_ended_day or dig.free_diggers() < 3 or jobs_ended_before(dig.shifts_used)
+
     if command == :finish { return Answer { text, is_finished: true } }
 
     // In "dsr b, next", the player means the day that the jobs took, and not the one after it.
