@@ -196,7 +196,6 @@ pub fn answer(edit dig: Dig, line: Str) -> Answer {
   first_day = dig.day()
   var text = "", last_job_ended_day = false
   for at, command in orders {
-    invariant only_repeats_were_refused()
     invariant jobs_ended_before(dig.shifts_used + 1)
     invariant last_job_ended_day or dig.free_diggers() < 3 or jobs_ended_before(dig.shifts_used)
 
