@@ -28,3 +28,12 @@ done
 } | "$PROGRAM" --site 7 > out
 [ "$(grep -c 'Nothing was done' out)" = 2 ]
 grep -q '^Drew ' out
+
+# A slip at the end of a very long line costs no layer, and a long run of "next" costs no day.
+awk 'BEGIN {
+  printf "r"; for (i = 0; i < 200000; i++) printf " c d e"; print " d b"
+  printf "dsr b"; for (i = 0; i < 200000; i++) printf ", next"; print ""
+}' | "$PROGRAM" --site 7 > out
+grep -q '^"d" there could be spot D' out
+[ "$(grep -c '^That day has already ended' out)" = 200000 ]
+grep -q '^Day 2 of 30. 3 diggers free' out
