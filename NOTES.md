@@ -10,13 +10,17 @@ None.
 3. Every date range in the report follows from my recorded finds and layer order.
 4. Every date range in the report contains the true year.
 5. I get thirty days and one grant, no more, and an order that's refused costs me nothing.
-6. Every site has a mosaic showing on the first day, and my records can get it dated.
+6. Every site has a mosaic showing on the first day, and my records can date it to a century within
+   the days and the grant.
 7. A find is bagged once, and paid for once.
 8. Until the final report, I'm told nothing that I haven't uncovered, sieved out or paid to date,
    except that an uncovered layer shows its thickness, and whether it lies on the bedrock.
 9. If I type a space for a comma between two orders, the line does nothing, unless it then reads
    `c d e` there.
 10. `next` never costs me a whole day that a job on the same line has only just brought on.
+11. Unless I finish first, a sample's result is neither told nor counted before its due day.
+12. Every sample that I pay for is paid for once, gets its result once, on its due day or when I
+    finish, and counts in the final report.
 
 ## Other rules
 The game's `help` gives the orders, the kinds of evidence and the points.
@@ -26,11 +30,26 @@ The game's `help` gives the orders, the kinds of evidence and the points.
 - A day ends by itself once all three diggers have a job, and a line of orders may run on into the
   next day.
 - Each `next` is refused with "That day has already ended." when a job earlier on its line has ended
-  a day, and nobody has worked since. A dating, a look or a job that was already done isn't work.
-  Any other `next` gives up the day, even a whole one. After day 30 it gets "Your 30 days are up."
+  a day, and nobody has worked since. Dating a find, sending a sample, getting a result, a look and
+  a job that was already done aren't work. Any other `next` gives up the day, even a whole one.
+  After day 30 it gets "Your 30 days are up."
 - There's one grant for the whole dig, to spend on any day.
 - Dating costs £5 for pottery, £10 for a coin, £40 for a hearth, and £50 for grain or bones.
-- A lab result comes at once. Finds can still be dated after day 30, until `finish`.
+- Coins and pottery can still be dated after day 30, until `finish`.
+- "Today" is the day at that point in the line, and day 31 begins when day 30 ends.
+- A sample is paid for when it's sent. With `date`, it's due four days after the later of today and
+  the day that the previous such sample is due. A rushed one takes no place in that queue, any
+  number can be rushed, and a due day never changes.
+- `date` and `rush` give the first refusal that applies: no such find, already dated, already at the
+  lab, only a sample can be rushed, not ready in time, too little money.
+- Results come as their day begins, in the order sent: after the answer to the job or `next` that
+  ended the day before, and ahead of the rest of the line. Each shows the score up to and including
+  itself. When the dig ends, those outstanding come before the report, by due day and then as sent.
+- The list of finds gives the due day of a sample at the lab. For an unsent one, whatever money is
+  left, it gives the price of `date` while that's in time, else that of `rush`, else "too late".
+- When a line has brought on a new day, a reminder above the prompt lists each sample that `date` or
+  `rush` would accept if it were sent next, if there are any. It ends with the day that `date` would
+  give, or says that only `rush` is in time.
 - A bagged find proves nothing until it's dated. A dated one dates its own layer even if that was
   never drawn, but no other.
 - A layer may be of the same year as the one under it, for all that the records show.
@@ -38,7 +57,7 @@ The game's `help` gives the orders, the kinds of evidence and the points.
 - In a job's list of spots, a `d` with a spot on each side is a mistake, unless it comes straight
   after `c` and straight before `e`. As an order, `f` is an unknown word.
 - A refused order skips the rest of its line, unless it was refused because that work was already
-  done, or because that day had already ended.
+  done, that sample was already at the lab, or that day had already ended.
 - The end of the input ends the dig, as `finish` does. A game isn't saved.
 - Layer numbers are shuffled, and the notes are sorted by what's proved, so neither gives away the
   true order. Layers with the same range are listed by how many were drawn under them, and then as
