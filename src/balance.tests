@@ -1,5 +1,6 @@
 // Plays whole games in a few styles, to check that good digging pays and that no style gets it all.
 import ./dig { Dig }
+import ./fixtures { wait_for_lab }
 import ./past
 import ./score
 import ./site { Spot }
@@ -9,10 +10,23 @@ type Style =
   | plodder          // draws and sieves everything, one spot at a time
   | thinker          // takes four spots down together, and sieves where a find shows
 
-fn work_down(edit dig: Dig, spot: Spot, draws: Bool) {
+// Pays for as many finds as the lab will take, dearest first. Until the dig is over, that's only
+// samples, since coins and pottery can wait.
+fn pay(edit dig: Dig, style: Style) {
+  labels = dig.labels()
+  numbers = List.filled_by(labels.size, at => at + 1)
+  for number in numbers.sorted_by(number => -labels[number - 1].kind.price) {
+    if not labels[number - 1].kind.is_sample and not dig.is_over() { continue }
+    if style == :thinker and has_like(dig, number) { continue }
+    if dig.lab_refusal(number) is none { _ = dig.date(number) }
+  }
+}
+
+fn work_down(edit dig: Dig, spot: Spot, style: Style) {
   while dig.face(spot) is not none {
-    if draws and not dig.is_top_drawn(spot) { _ = dig.draw(spot) }
+    if style == :plodder and not dig.is_top_drawn(spot) { _ = dig.draw(spot) }
     _ = dig.sieve(spot)
+    pay(edit dig, style)
     _ = dig.remove(spot)
   }
 }
@@ -24,7 +38,11 @@ fn work_across(edit dig: Dig, spots: [Spot]) {
       is some(spot) {
     face = dig.face(spot) else panic("it has a layer")
     if not dig.is_top_drawn(spot) { _ = dig.draw(spot) }
-    if not face.glimpses.is_empty() { _ = dig.sieve(spot) }
+    if not face.glimpses.is_empty() {
+      _ = dig.sieve(spot)
+      pay(edit dig, :thinker)
+    }
+
     _ = dig.remove(spot)
   }
 }
@@ -33,8 +51,7 @@ fn play(seed: Int, style: Style) -> Dig {
   var dig = Dig(past.invent(seed))
   {
     match style {
-      :treasure_hunter => for spot in Spot.all { work_down(edit dig, spot, false) }
-      :plodder => for spot in Spot.all { work_down(edit dig, spot, true) }
+      :treasure_hunter | :plodder => for spot in Spot.all { work_down(edit dig, spot, style) }
       :thinker => {
         work_across(edit dig, [:b, :c, :d, :e])
         work_across(edit dig, [:a, :f])
@@ -42,20 +59,20 @@ fn play(seed: Int, style: Style) -> Dig {
     }
   } catch :time_is_up {}
 
-  labels = dig.labels()
-  numbers = List.filled_by(labels.size, at => at + 1)
-  for number in numbers.sorted_by(number => -labels[number - 1].kind.price) {
-    if style == :thinker and has_like(dig, number) { continue }
-    _ = dig.date(number) catch :cannot_afford(_) {}
-  }
-
+  while not dig.is_over() { dig.end_day() }
+  wait_for_lab(edit dig)
+  pay(edit dig, style)
   dig
 }
 
+// Whether a find of the same kind and layer has been paid for.
 fn has_like(dig: Dig, find_number: Int) -> Bool {
-  label = dig.labels()[find_number - 1]
-  dig.records.results.any(
-    dated => dated.layer_number == label.layer.number and dated.kind == label.kind
+  labels = dig.labels()
+  label = labels[find_number - 1]
+  paid =
+    dig.records.results.map(dated => dated.find_number) + dig.sent.map(sample => sample.find_number)
+  paid.any(
+    number => labels[number - 1].layer == label.layer and labels[number - 1].kind == label.kind
   )
 }
 
@@ -78,12 +95,18 @@ test "recording beats treasure hunting, thought beats plodding, and time is shor
 // Records one spot in full, and tries paying for each pair of its finds.
 fn can_date_mosaic(seed: Int, spot: Spot) -> Bool {
   var dig = Dig(past.invent(seed))
-  work_down(edit dig, spot, true)
+  while dig.face(spot) is not none {
+    if not dig.is_top_drawn(spot) { _ = dig.draw(spot) }
+    _ = dig.sieve(spot)
+    _ = dig.remove(spot)
+  }
+
   for second in 1..=dig.labels().size {
     for first in 1..second {
       var paid = copy dig
       _ = paid.date(first)
       _ = paid.date(second)
+      wait_for_lab(edit paid)
       mosaic = paid.records.drawings.first_where(drawing => drawing.layer.kind == :mosaic)
         else return false
       range = paid.records.range(mosaic.layer.number)

@@ -8,6 +8,8 @@ import ./site { Extent, Layer, Patch, Site, Spot }
 pub const days = 30
 pub const diggers = 3
 pub const grant = 300
+pub const lab_days = 4
+pub const last_due_day = days + 1
 
 // A shift is one digger's day.
 const all_shifts = days * diggers
@@ -24,6 +26,12 @@ data Bag {
 // All that's known of a bagged find without the lab.
 pub data Label { layer: Layer, spot: Spot, kind: FindKind }
 
+// A sample that has been paid for. This says nothing of its result.
+pub data Sample { find_number: Int, price: Int, due_day: Int }
+
+// What paying for a find gets.
+pub type Receipt = dated(LabResult) | sent(Sample)
+
 // All that can be seen of the top layer at a spot.
 pub data Face { layer: Layer, extent: Extent, glimpses: List<FindKind> }
 
@@ -37,6 +45,8 @@ pub type Refusal =
   | already_sieved(Spot)
   | no_such_find(Int)
   | already_dated(Int)
+  | already_sent(Int)
+  | too_late(Int)
   | cannot_afford(price: Int)
 
 pub type Dig {
@@ -45,6 +55,7 @@ pub type Dig {
   sieved: Set<(Spot, Int)> = Set(),  // spots and levels
   bags: List<Bag> = [],
   pub readonly records: Records = Records {},
+  pub readonly sent: List<Sample> = [],  // in the order sent, even those whose results have come
   pub readonly shifts_used: Int = 0,
   pub readonly money: Int = grant,
 }
@@ -53,9 +64,14 @@ pub type Dig {
 
   // There are thirty days and one grant, and every date was paid for.
   claim 0 <= @shifts_used <= 30 * 3
-  claim @money >= 0 and @money + @records.results.sum(dated => dated.kind.price) == 300
+  claim @money >= 0
+  claim @money
+      + @sent.sum(sample => sample.price)
+      + @records.results.sum(dated => if dated.kind.is_sample { 0 } else { dated.kind.price })
+    == 300
 
-  // No find is paid for twice.
+  // No find is paid for twice, or gets two results.
+  claim @sent.all_distinct(sample => sample.find_number)
   claim @records.results.all_distinct(dated => dated.find_number)
 
   // The records are true.
@@ -336,29 +352,80 @@ fn lab_result(find_number: Int, bag: Bag) -> LabResult {
   }
 }
 
-// Pays the lab to date a find. This takes no digger, and can be done after the last day.
-pub fn Dig.date(edit self, find_number: Int) -> LabResult {
-  // Any bagged find can be dated once, by a player who has the price.
+// The sample with this number, if it has been sent and its result hasn't come.
+pub fn Dig.at_lab(self, find_number: Int) -> Sample? {
+  if @records.result_for(find_number) is not none { return none }
+  @sent.first_where(sample => sample.find_number == find_number)
+}
+
+// When a sample would be due if it were sent now. This is none if that's too late.
+pub fn Dig.next_due_day(self) -> Int? {
+  due_day = max(@day(), @sent.last()?.due_day else @day()) + lab_days
+  if due_day <= last_due_day { due_day } else { none }
+}
+
+// Why the lab wouldn't take a find now.
+pub fn Dig.lab_refusal(self, find_number: Int) -> Refusal? {
+  if not 1 <= find_number <= @bags.size { return :no_such_find(find_number) }
+  if @records.result_for(find_number) is not none { return :already_dated(find_number) }
+  if @at_lab(find_number) is not none { return :already_sent(find_number) }
+
+  kind = @bags[find_number - 1].find.kind
+  if kind.is_sample and @next_due_day() is none { return :too_late(find_number) }
+  if kind.price > @money { :cannot_afford(kind.price) } else { none }
+}
+
+// Pays to date a find, which takes no digger. A sample goes to the lab. Any other find is dated at
+// once, even after the last day.
+pub fn Dig.date(edit self, find_number: Int) -> Receipt {
+  // Any bagged find can be paid for once, by a player who has the price, unless it's too late.
   claim succeeds
     == (1 <= find_number <= @bags.size
       and not (old @records.results).any(dated => dated.find_number == find_number)
+      and not (old @sent).any(sample => sample.find_number == find_number)
+      and (if @bags[find_number - 1].find.kind.is_sample { (old self).next_due_day() is not none })
       and @bags[find_number - 1].find.kind.price <= old @money)
   claim if fails { identical(self, old self) }
 
-  // What's paid for goes into the records, and nothing else does.
+  // What's paid for goes into the records or to the lab, and nothing else does.
   claim if succeeds {
-    result.find_number == find_number and @records.results == old @records.results + [result]
+    match result {
+      :dated(dated) => dated.find_number == find_number
+        and @records.results == old @records.results + [dated]
+        and @sent == old @sent
+      :sent(sample) => sample.find_number == find_number
+        and @records.results == old @records.results
+        and @sent == old @sent + [sample]
+    }
   }
 
   claim @records.drawings == old @records.drawings and @bags == old @bags
   claim @left == old @left and @shifts_used == old @shifts_used and identical(@sieved, old @sieved)
 
-  if not 1 <= find_number <= @bags.size { fail Refusal.no_such_find(find_number) }
-  if @records.result_for(find_number) is not none { fail Refusal.already_dated(find_number) }
-  dated = lab_result(find_number, @bags[find_number - 1])
-  if dated.kind.price > @money { fail Refusal.cannot_afford(dated.kind.price) }
+  if @lab_refusal(find_number) is some(refusal) { fail refusal }
+  bag = @bags[find_number - 1]
+  price = bag.find.kind.price
+  if bag.find.kind.is_sample {
+    due_day = @next_due_day() else panic("a late sample is refused")
+    sample = Sample { find_number, price, due_day }
+    @money -= price
+    @sent.push(sample)
+    :sent(sample)
+  } else {
+    dated = lab_result(find_number, bag)
+    @money -= price
+    @records.results.push(dated)
+    :dated(dated)
+  }
+}
 
-  @money -= dated.kind.price
+// Puts the next result that's due into the records. They come by due day, and then as sent.
+pub fn Dig.collect_result(edit self) -> LabResult? {
+  waiting = @sent.filter(sample => @records.result_for(sample.find_number) is none)
+  next = try waiting.min_by(sample => sample.due_day)
+  if next.due_day > @day() { return none }
+
+  dated = lab_result(next.find_number, @bags[next.find_number - 1])
   @records.results.push(dated)
   dated
 }

@@ -1,4 +1,4 @@
-import ./fixtures { small_site }
+import ./fixtures { grainy_site, small_site, wait_for_lab }
 
 test "layers come off from the top, down to the bedrock" {
   var dig = Dig(small_site())
@@ -38,24 +38,23 @@ test "a find that's removed with its layer can't be dated" {
 test "the lab charges once for a find" {
   var dig = Dig(small_site())
   _ = dig.sieve(:b)
-  expect dig.date(1).dating.name == "charred barley"
+  expect dig.date(1) is :sent(_) and dig.money == grant - 50
+  expect dig.date(1) fails :already_sent(1)
+  wait_for_lab(edit dig)
+  expect dig.records.results.map(dated => dated.dating.name) == ["charred barley"]
   expect dig.date(1) fails :already_dated(1)
   expect dig.money == grant - 50
 }
 
 test "the lab takes the last pound, but gives no credit" {
-  var site = small_site()
-  burnt = site.stack(:b)[2]
-  site.lay(:d, Patch { ..burnt, finds: List.filled(7, burnt.finds[0]) })
-
-  var dig = Dig(site)
+  var dig = Dig(grainy_site())
   _ = dig.sieve(:d)
   for number in 1..=6 { _ = dig.date(number) }
   expect dig.money == 0
   expect dig.date(7) fails :cannot_afford(50)
 }
 
-test "a day is three jobs, and after thirty only the lab is open" {
+test "a day is three jobs, and after thirty only coins and pottery can be dated" {
   var dig = Dig(small_site())
   _ = dig.draw(:b)
   _ = dig.sieve(:b)
@@ -63,6 +62,8 @@ test "a day is three jobs, and after thirty only the lab is open" {
   _ = dig.remove(:b)
   expect (dig.day(), dig.free_diggers()) == (2, 3)
 
+  _ = dig.remove(:a)
+  _ = dig.sieve(:a)
   for _ in 2..30 { dig.end_day() }
   expect dig.day() == 30 and not dig.is_over()
   _ = dig.draw(:a)
@@ -71,5 +72,42 @@ test "a day is three jobs, and after thirty only the lab is open" {
   expect dig.sieve(:a) fails :time_is_up
   expect dig.draw(:c) fails :time_is_up
   expect dig.end_day() fails :time_is_up
-  expect dig.date(1).layer_number == 104
+  expect dig.date(1) fails :too_late(1)
+  expect dig.date(each(2, 3)) is :dated(dated) and dated.layer_number == 103
+}
+
+test "a sample waits for the one before it, and an idle lab saves up no time" {
+  var dig = Dig(grainy_site())
+  _ = dig.sieve(:d)
+  for number, day in [1, 1, 2, 13, 22] {
+    while dig.day() < day { dig.end_day() }
+    _ = dig.date(number + 1)
+  }
+
+  expect dig.sent.map(sample => sample.due_day) == [5, 9, 13, 17, 26]
+}
+
+test "a result can be collected once, and not before its day" {
+  var dig = Dig(small_site())
+  _ = dig.sieve(:b)
+  _ = dig.date(1)
+  for _ in 1..5 {
+    expect dig.collect_result() is none and dig.records == Records {}
+    dig.end_day()
+  }
+
+  expect dig.collect_result()?.find_number == 1
+  expect dig.collect_result() is none
+}
+
+test "a sample may be due on day 31, and no later" {
+  day = each(27, 28)
+  var dig = Dig(small_site())
+  _ = dig.sieve(:b)
+  while dig.day() < day { dig.end_day() }
+  if day == 27 {
+    expect dig.date(1) is :sent(sample) and sample.due_day == 31
+  } else {
+    expect dig.date(1) fails :too_late(1)
+  }
 }

@@ -2,16 +2,18 @@
 
 // Coins and pots may be old by the time they're buried, so they only show that a layer is no older
 // than they are. The other kinds were made along with their layer, so they date it both ways.
-pub table FindKind | price: Int | is_contemporary: Bool | glimpse: Str {
-  pottery          | 5          | false                 | "pottery"
-  coin             | 10         | false                 | "metal"
-  hearth           | 40         | true                  | "hearth"
-  grain            | 50         | true                  | "grain"
-  bones            | 50         | true                  | "bones"
+// They're also samples, which the lab takes days over.
+pub table FindKind | price: Int | is_contemporary: Bool | is_sample: Bool | glimpse: Str {
+  pottery          | 5          | false                 | false           | "pottery"
+  coin             | 10         | false                 | false           | "metal"
+  hearth           | 40         | true                  | true            | "hearth"
+  grain            | 50         | true                  | true            | "grain"
+  bones            | 50         | true                  | true            | "bones"
 }
 
-// The other claims read these columns, so they'd follow a slip in the table. These two don't.
+// The other claims read these columns, so they'd follow a slip in the table. These three don't.
 claim every kind: FindKind { kind.is_contemporary == (kind is :hearth | :grain | :bones) }
+claim every kind: FindKind { kind.is_sample == (kind is :hearth | :grain | :bones) }
 
 claim every kind: FindKind {
   kind.price == match kind {

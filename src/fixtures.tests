@@ -4,6 +4,7 @@
 //            104  104   fire, AD 350, with grain at B
 //       102  102  102   mosaic, AD 300
 //       103  103        rubbish, AD 250, with a coin and a pot at A
+import ./dig { Dig }
 import ./finds { Dating, Find, FindKind }
 import ./site { Event, Layer, LayerKind, Patch, Site, Spot }
 
@@ -37,4 +38,19 @@ pub fn small_site() -> Site {
   ])
   add_layer(edit site, event(104, :fire, "It burned down."), 350, 3, [(:b, [grain]), (:c, [])])
   site
+}
+
+// The same, with seven more lots of grain in the fire at D.
+pub fn grainy_site() -> Site {
+  var site = small_site()
+  burnt = site.stack(:b)[2]
+  site.lay(:d, Patch { ..burnt, finds: List.filled(7, burnt.finds[0]) })
+  site
+}
+
+// Lets days go by until the lab has reported on all that it was sent.
+pub fn wait_for_lab(edit dig: Dig) {
+  while dig.sent.any(sample => dig.at_lab(sample.find_number) is not none) {
+    if dig.collect_result() is none { dig.end_day() }
+  }
 }

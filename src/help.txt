@@ -6,7 +6,7 @@ Each job takes one digger for the day, and works on the top layer at a spot.
   remove A   Destroy the layer at A, with any finds left in it.
   next       End the day early.
 These take no digger.
-  date 3     Pay the lab to date find #3.
+  date 3     Pay to date find #3.
   look       The trench.           finds    Your finds, and what dating costs.
   notes      What you can prove.   finish   Stop, and read the final report.
 Orders can share a line, as in "draw a, remove a b". The jobs shorten to d, s

@@ -31,6 +31,7 @@ fn play(site_number: Int) {
     if answer.is_finished { break }
   }
 
+  io.write_stdout(talk.closing(edit dig))
   io.write_stdout("\n{report.final_report(dig)}To dig here again, use --site {site_number}.\n")
 }
 

@@ -114,12 +114,13 @@ test "each \"next\" is refused until somebody works, and the line goes on" with 
   with_game(() => {
     expect answers_to(["dsr b, date 2, d a, next, next, s a"])
       == fire_at_b_is_dug + [
-        "#2, from fire 107: charred barley, AD 955 to 1045. Score: 7.",
+        "#2 grain goes to the lab for £50. It's due on day 6.",
         "The top layer at A is already drawn.",
         "That day has already ended.",
         "That day has already ended.",
         "Sieved fire 107 at A: nothing.",
         "Day 2 of 30. 2 diggers free, £250. Your orders?",
+        "The lab reports on #2, from fire 107: charred barley, AD 955 to 1045. Score: 7.",
       ]
     expect answers_to(["dsr b, d b, next, next"])
       == fire_at_b_is_dug + [
@@ -142,13 +143,13 @@ test "once a job has ended day 30, \"next\" is told that the time is up" with sc
         "The rest of the line was skipped.",
         "Find  From           What     Made AD",
         "  #1  fire 107 at B  pottery  £5 to date",
-        "  #2  fire 107 at B  grain    £50 to date",
+        "  #2  fire 107 at B  grain    too late",
         "The builders are back. You have £300: \"date\" any last finds, then \"finish\".",
       ]
   })
 }
 
-test "a dating that the grant can't cover skips the rest of its line" with scenarios {
+test "a sample that would be late skips the rest of its line" with scenarios {
   with_game(() => {
     lines = answers_to([
       "sr b" + ", sr b".repeat(12),
@@ -156,11 +157,12 @@ test "a dating that the grant can't cover skips the rest of its line" with scena
       "sr d" + ", sr d".repeat(15),
       "date 2 15 21 28 8 12 24, r c",
     ])
-    expect lines.last_items(4) == [
-      "#12, from floor 109: baked hearth, AD 108 to 158. Score: 38.",
-      "The lab wants £40, and you don't have it.",
+    expect lines.last_items(5) == [
+      "#2 grain goes to the lab for £50. It's due on day 29.",
+      "The lab can't have #15 ready in time.",
       "The rest of the line was skipped.",
-      "Day 25 of 30. 1 digger free, £20. Your orders?",
+      "Day 25 of 30. 1 digger free, £250. Your orders?",
+      "The lab reports on #2, from fire 107: charred barley, AD 955 to 1045. Score: 6.",
     ]
   })
 }

@@ -47,6 +47,8 @@ pub data Referee {
   sieved: List<Place> = [],
   bagged: List<(Place, Find)> = [],
   dated: List<Int> = [],
+  at_lab: Map<Int, Int> = Map(),  // due days by the finds' numbers, in the order sent
+  lab_is_free_on: Int = 1,
   jobs: Int = 0,
   money: Int = 300,
 }
@@ -67,8 +69,29 @@ fn price(find: Find) -> Int {
   }
 }
 
-// Returns how the game's answer has to begin.
-pub fn Referee.follow(edit self, order: Order) -> Text {
+fn is_sample(find: Find) -> Bool { find.kind is :hearth | :grain | :bones }
+
+fn Referee.today(self) -> Int { @jobs / 3 + 1 }
+
+fn Referee.queued_day(self) -> Int { max(@today(), @lab_is_free_on) + 4 }
+
+// Returns how the answer to an order has to begin, and then the results that it brings.
+pub fn Referee.follow(edit self, order: Order) -> List<Text> {
+  answer = @carry_out(order)
+  [answer] + @results_on(@today())
+}
+
+fn Referee.results_on(edit self, day: Int) -> List<Text> {
+  var reports = List<Text>()
+  for number in @at_lab.keys() {
+    if @at_lab[number] == day { reports.push("The lab reports on {@tell(number)}") }
+  }
+
+  @at_lab.retain((_, due_day) => due_day != day)
+  reports
+}
+
+fn Referee.carry_out(edit self, order: Order) -> Text {
   if order is :date(number) { return @date(number) }
   if @jobs == 90 { return "Your 30 days are up." }
   :draw(spot) | :sieve(spot) | :remove(spot) = order else {
@@ -119,8 +142,9 @@ fn Referee.follow_line(edit self, orders: [Order]) -> List<Text> {
     }
 
     (jobs_before, money_before) = (@jobs, @money)
-    answer = @follow(order)
+    answer = @carry_out(order)
     answers.push(answer)
+    answers.append(@results_on(@today()))
     if order != :next and @jobs / 3 > jobs_before / 3 { days_ended_by_jobs.push(@jobs / 3) }
 
     is_refused = (@jobs, @money) == (jobs_before, money_before)
@@ -136,13 +160,26 @@ fn Referee.follow_line(edit self, orders: [Order]) -> List<Text> {
 fn Referee.date(edit self, number: Int) -> Text {
   (place, find) = @bagged.get(number - 1) else return "There's no find #{number}."
   if @dated.has(number) { return "Find #{number} is already dated." }
+  if @at_lab.has(number) { return "Find #{number} is already at the lab." }
+
+  due_day = @queued_day()
+  if is_sample(find) and due_day > 31 { return "The lab can't have #{number} ready in time." }
   if price(find) > @money {
     return "The lab wants £{price(find)}, and you don't have it."
   }
 
   @money -= price(find)
+  if not is_sample(find) { return @tell(number) }
+
+  @at_lab[number] = due_day
+  @lab_is_free_on = due_day
+  "#{number} {find.kind.name} goes to the lab for £{price(find)}. It's due on day {due_day}."
+}
+
+fn Referee.tell(edit self, number: Int) -> Text {
   @dated.push(number)
 
+  (place, find) = @bagged[number - 1]
   layer = @layer(place)
   made = "{find.dating.name}, AD {find.dating.earliest} to {find.dating.latest}"
   "#{number}, from {layer.kind.name} {layer.number}: {made}. Score: {@score()}."
@@ -210,7 +247,7 @@ fn Referee.score(self) -> Int { @verdicts().sum(verdict => verdict.points()) }
 fn Referee.status(self) -> Text {
   if @jobs == 90 { return "The builders are back. You have £{@money}:" }
   free = (3 - @jobs % 3).with_noun("digger", "diggers")
-  "Day {@jobs / 3 + 1} of 30. {free} free, £{@money}."
+  "Day {@today()} of 30. {free} free, £{@money}."
 }
 
 // The cells of each row of the table whose heading begins with `heading`.
@@ -265,8 +302,12 @@ fn Referee.check_finds(self, text: Str) {
     expect rows[at][..2] == ["#{at + 1}", "{layer.kind.name} {layer.number} at {place.0.letter}"]
     if @dated.has(at + 1) {
       expect rows[at][2..] == [find.dating.name, "{find.dating.earliest} to {find.dating.latest}"]
-    } else {
+    } else if @at_lab.get(at + 1) is some(due_day) {
+      expect rows[at][2..] == [find.kind.name, "due on day {due_day}"]
+    } else if not is_sample(find) or @queued_day() <= 31 {
       expect rows[at][2..] == [find.kind.name, "£{price(find)} to date"]
+    } else {
+      expect rows[at][2..] == [find.kind.name, "too late"]
     }
   }
 }
@@ -343,14 +384,30 @@ fn Referee.check_final_report(self, text: Str) {
     == [mosaic, "Score: {points}, where endless time and money would get {perfect} ({percent}%)."]
 }
 
+// Follows a line, checks the game's answer to it, and returns what `follow_line` does.
+fn Referee.check_line(edit self, orders: [Order], text: Str) -> List<Text> {
+  lines = text.lines()
+  starts = @follow_line(orders)
+  for at, start in starts { expect lines[at].first_bytes(start.size) == start }
+  expect lines.size == starts.size + 1 or lines[starts.size] == ""
+  expect lines.last()?.starts_with(@status()) == true
+  starts
+}
+
+fn Referee.check_ending(edit self, edit dig: Dig) {
+  var reports = List<Text>()
+  for day in 1..=31 { reports.append(@results_on(day)) }
+  expect talk.closing(edit dig) == reports.map(line => "{line}\n").join("")
+  @check_final_report(report.final_report(dig))
+}
+
 fn referee_a_game(seed: Int) -> Referee {
   var referee = Referee { site: past.invent(seed) }
   var dig = Dig(referee.site)
   for order in random_orders(seed) {
     text = talk.answer(edit dig, line_for(order)).text
-    start = referee.follow(order)
-    expect text.first_bytes(start.size) == start
-    expect text.lines().last()?.starts_with(referee.status()) == true
+    _ = referee.check_line([order], text)
+    referee.check_finds(talk.answer(edit dig, "finds").text)
   }
 
   referee.check_captions(talk.answer(edit dig, "look").text)
@@ -358,7 +415,7 @@ fn referee_a_game(seed: Int) -> Referee {
   notes = talk.answer(edit dig, "notes").text
   referee.check_proved_history(notes)
   expect notes.contains("Score so far: {referee.score()}\n")
-  referee.check_final_report(report.final_report(dig))
+  referee.check_ending(edit dig)
   referee
 }
 
@@ -381,18 +438,15 @@ fn referee_shared_lines(seed: Int) -> List<Text> {
   while not waiting.is_empty() {
     orders = waiting.first_items(2 + seed.floor_mod(7))
     text = talk.answer(edit dig, orders.map(order => line_for(order)).join(", ")).text
-    lines = text.lines()
-    starts = referee.follow_line(orders)
-    for at, start in starts { expect lines[at].first_bytes(start.size) == start }
-    expect lines.size == starts.size + 1 or lines[starts.size] == ""
-    expect lines.last()?.starts_with(referee.status()) == true
+    starts = referee.check_line(orders, text)
     answers.append(starts)
 
     // Orders that were skipped are typed again, or no game would reach the end of the grant.
-    waiting.remove_range(0, starts.count(start => start != skipped))
+    answered = starts.count(start => start != skipped and not start.starts_with("The lab reports"))
+    waiting.remove_range(0, answered)
   }
 
-  referee.check_final_report(report.final_report(dig))
+  referee.check_ending(edit dig)
   answers
 }
 
@@ -403,7 +457,14 @@ test "orders that share a line agree with the referee" (seed: Int) {
 test "the shared lines reach a refused \"next\", and each refusal that skips the rest" {
   answers = List.filled_by(40, seed => referee_shared_lines(seed)).flat_map(game => game)
   expect answers.has("That day has already ended.")
-  for refusal in ["Your 30 days", "There's only bedrock", "There's no find", "The lab wants"] {
+  refusals = [
+    "Your 30 days",
+    "There's only bedrock",
+    "There's no find",
+    "The lab can't",
+    "The lab wants",
+  ]
+  for refusal in refusals {
     expect any at in 1..answers.size {
       answers[at - 1].starts_with(refusal) and answers[at] == skipped
     }

@@ -1,4 +1,4 @@
-import ./fixtures { small_site }
+import ./fixtures { small_site, wait_for_lab }
 import ./site { Spot }
 
 // Records spot B in full, and sieves the rubbish at A.
@@ -18,6 +18,7 @@ fn careful_dig() -> Dig {
 test "the report cites the find behind each end of a range, and sets it beside the true year" {
   var dig = careful_dig()
   for number in 1..=3 { _ = dig.date(number) }
+  wait_for_lab(edit dig)
   expect final_report(dig).lines().last_items(15) == [
     "WHAT YOUR RECORDS PROVE",
     "Layer        Years AD    Not before              Not after          Pts",
@@ -43,6 +44,7 @@ test "a range stays open where no find closes it" {
   _ = with_coin.date(2)
   expect notes(with_coin.records).contains("102 mosaic   238 or later")
   _ = with_grain.date(1)
+  wait_for_lab(edit with_grain)
   expect notes(with_grain.records).contains("102 mosaic   by 360")
 }
 

@@ -1,5 +1,5 @@
 import ./finds { Dating }
-import ./fixtures { small_site }
+import ./fixtures { small_site, wait_for_lab }
 
 fn dated_within(width: Int, kind: LayerKind?) -> Entry {
   dating = Dating { name: "", earliest: 100, latest: 100 + width }
@@ -26,11 +26,13 @@ test "digging everything away unrecorded scores nothing" {
   expect findings(dig.records).is_empty() and total(dig.records) == 0
 }
 
-test "a bagged find scores nothing until it's dated" {
+test "a bagged find scores nothing until its result comes" {
   var dig = Dig(small_site())
   _ = dig.sieve(:b)
   expect total(dig.records) == 0
   _ = dig.date(1)
+  expect findings(dig.records).is_empty() and total(dig.records) == 0
+  wait_for_lab(edit dig)
   expect total(dig.records) == 10
 }
 
@@ -50,6 +52,7 @@ test "the mosaic gets its end from the fire only if it's drawn where the fire la
   _ = dig.remove(:b)
   if is_drawn_under_fire { _ = dig.draw(:b) }
   for number in 1..=3 { _ = dig.date(number) }
+  wait_for_lab(edit dig)
 
   mosaic = findings(dig.records).filter(entry => entry.kind == :mosaic)[0]
   expect mosaic.range.earliest() == 238

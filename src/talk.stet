@@ -1,8 +1,10 @@
 // Carries out each line that the player types, and words the answer.
 import unicode
 import ./commands { Command, Mistake }
-import ./dig { Dig, Refusal, days, diggers, grant }
+import ./dig { Dig, Refusal, days, diggers, grant, lab_days, last_due_day }
+import ./finds { FindKind }
 import ./picture
+import ./records { LabResult }
 import ./report
 import ./score
 import ./site { Layer, Spot }
@@ -13,6 +15,11 @@ fn help() -> Text {
   tiers = score.date_points.map(((width, points)) => "{points} within {width}").join(", ")
   """
     {orders_and_evidence}
+    THE LAB
+    Coins and pottery are dated at once. Hearths, grain and bones are samples: the
+    lab dates them one at a time, in {lab_days} days each. It takes none that would be due
+    after day {last_due_day}, when the builders are back, so don't leave them all to the end.
+
     SCORE
     A layer earns {score.drawing_points} for being drawn, and more for a range with two ends:
     {tiers} years.
@@ -48,6 +55,13 @@ pub fn opening(dig: Dig) -> Text {
     """
 }
 
+// What the list of finds says in place of a date.
+fn prospect(dig: Dig, find_number: Int, kind: FindKind) -> Text {
+  if dig.at_lab(find_number) is some(sample) { return "due on day {sample.due_day}" }
+  if not kind.is_sample or dig.next_due_day() is not none { return "£{kind.price} to date" }
+  "too late"
+}
+
 fn find_list(dig: Dig) -> Text {
   labels = dig.labels()
   if labels.is_empty() {
@@ -58,7 +72,7 @@ fn find_list(dig: Dig) -> Text {
   for at, label in labels {
     (what, made) = match dig.records.result_for(at + 1) {
       some(dated) => (dated.dating.name, "{dated.dating.earliest} to {dated.dating.latest}")
-      none => (Text(label.kind.name), "£{label.kind.price} to date")
+      none => (Text(label.kind.name), prospect(dig, at + 1, label.kind))
     }
 
     rows.push(["#{at + 1}", "{named(label.layer)} at {label.spot.letter}", what, made])
@@ -100,14 +114,30 @@ fn remove(edit dig: Dig, spot: Spot) -> Text {
   "Removed {named(layer)} at {spot.letter}{warning}. Under it is {below}.\n"
 }
 
-fn date(edit dig: Dig, find_number: Int) -> Text {
-  claim if succeeds { result.ends_with(" Score: {score.total(dig.records)}.\n") }
+// Words the result that has just gone into the records.
+fn announce(dig: Dig, dated: LabResult) -> Text {
+  claim result.ends_with(" Score: {score.total(dig.records)}.\n")
 
-  dated = dig.date(find_number)
-  layer = dig.labels()[find_number - 1].layer
+  layer = dig.labels()[dated.find_number - 1].layer
   made = "AD {dated.dating.earliest} to {dated.dating.latest}"
   points = score.total(dig.records)
-  "#{find_number}, from {named(layer)}: {dated.dating.name}, {made}. Score: {points}.\n"
+  "#{dated.find_number}, from {named(layer)}: {dated.dating.name}, {made}. Score: {points}.\n"
+}
+
+fn date(edit dig: Dig, find_number: Int) -> Text {
+  match dig.date(find_number) {
+    :dated(dated) => announce(dig, dated)
+    :sent(sample) => {
+      name = "#{find_number} {dig.labels()[find_number - 1].kind.name}"
+      "{name} goes to the lab for £{sample.price}. It's due on day {sample.due_day}.\n"
+    }
+  }
+}
+
+fn lab_reports(edit dig: Dig) -> Text {
+  var text = ""
+  while dig.collect_result() is some(dated) { text += "The lab reports on {announce(dig, dated)}" }
+  text
 }
 
 fn carry_out(edit dig: Dig, command: Command) -> Text {
@@ -139,6 +169,8 @@ fn explain_refusal(refusal: Refusal) -> Text {
     :already_sieved(spot) => "The top layer at {spot.letter} is already sieved."
     :no_such_find(number) => "There's no find #{number}."
     :already_dated(number) => "Find #{number} is already dated."
+    :already_sent(number) => "Find #{number} is already at the lab."
+    :too_late(number) => "The lab can't have #{number} ready in time."
     :cannot_afford(price) => "The lab wants £{price}, and you don't have it."
   }
 }
@@ -157,7 +189,7 @@ fn explain_mistake(mistake: Mistake) -> Text {
 
 spec fn only_repeats_were_refused() -> Bool {
   every carry_out(_, _) failed refusal {
-    refusal is :already_drawn(_) | :already_sieved(_) | :already_dated(_)
+    refusal is :already_drawn(_) | :already_sieved(_) | :already_dated(_) | :already_sent(_)
   }
 }
 
@@ -211,11 +243,15 @@ pub fn answer(edit dig: Dig, line: Str) -> Answer {
       text += "{explain_refusal(refusal)}\n"
 
       // Where the work was done before, the orders that follow still make sense.
-      if refusal is :already_drawn(_) | :already_sieved(_) | :already_dated(_) { continue }
+      if refusal is :already_drawn(_) | :already_sieved(_) | :already_dated(_) | :already_sent(_) {
+        continue
+      }
+
       if at + 1 < orders.size { text += "The rest of the line was skipped.\n" }
       break
     }
 
+    text += lab_reports(edit dig)
     if command is :work(_, _) { last_job_ended_day = dig.free_diggers() == diggers }
   }
 
@@ -224,4 +260,10 @@ pub fn answer(edit dig: Dig, line: Str) -> Answer {
   }
 
   Answer { text: text + status(dig) }
+}
+
+// Ends the dig. Any days that are left go by, which brings every outstanding result.
+pub fn closing(edit dig: Dig) -> Text {
+  while not dig.is_over() { dig.end_day() }
+  lab_reports(edit dig)
 }

@@ -1,4 +1,4 @@
-import ./fixtures { small_site }
+import ./fixtures { grainy_site, small_site }
 import ./past
 
 fn say(edit dig: Dig, line: Str) -> List<Text> {
@@ -15,9 +15,9 @@ test "each job says what it did" {
   expect say(edit dig, "finds, date 1, finds") == [
     "Find  From           What   Made AD",
     "  #1  fire 104 at B  grain  £50 to date",
-    "#1, from fire 104: charred barley, AD 320 to 360. Score: 11.",
-    "Find  From           What            Made AD",
-    "  #1  fire 104 at B  charred barley  320 to 360",
+    "#1 grain goes to the lab for £50. It's due on day 5.",
+    "Find  From           What   Made AD",
+    "  #1  fire 104 at B  grain  due on day 5",
     "Day 1 of 30. 1 digger free, £250. Your orders?",
   ]
 
@@ -26,6 +26,11 @@ test "each job says what it did" {
   expect lines[0] == "Removed mosaic 102 at A, undrawn. Under it is rubbish 103 *metal*."
   expect lines.any(line => line.contains("[A]"))
   expect lines.last() == "Day 2 of 30. 3 diggers free, £250. Your orders?"
+  expect say(edit dig, "next, next, next, finds")[3..6] == [
+    "The lab reports on #1, from fire 104: charred barley, AD 320 to 360. Score: 11.",
+    "Find  From           What            Made AD",
+    "  #1  fire 104 at B  charred barley  320 to 360",
+  ]
 }
 
 test "a mistyped line does nothing" {
@@ -50,12 +55,13 @@ test "a refusal stops the line, unless the work was already done" {
   ]
 }
 
-test "after the last day, finds can still be dated" {
+test "after the last day, a coin can still be dated, but not a sample" {
   var dig = Dig(small_site())
-  expect say(edit dig, "sieve b" + ", next".repeat(30)).last()
+  expect say(edit dig, "sieve b, remove a, sieve a, draw a" + ", next".repeat(29)).last()
     == "The builders are back. You have £300: \"date\" any last finds, then \"finish\"."
   expect say(edit dig, "remove b")[0] == "Your 30 days are up."
-  expect answer(edit dig, "date 1, finish").is_finished and dig.money == 250
+  expect say(edit dig, "date 1")[0] == "The lab can't have #1 ready in time."
+  expect answer(edit dig, "date 2, finish").is_finished and dig.money == 290
 }
 
 test "the opening fits a terminal" {
@@ -67,9 +73,11 @@ test "any orders can be given, and a report written" (seed: Int, orders: List<Co
   for command in orders {
     before = copy dig
     _ = carry_out(edit dig, command) catch _ { expect dig.records == before.records }
+    _ = lab_reports(edit dig)
     expect score.total(dig.records) >= score.total(before.records)
   }
 
+  _ = closing(edit dig)
   expect report.final_report(dig).lines().all(line => line.char_count() <= 80)
 }
 
@@ -82,7 +90,7 @@ test "work that was already done is passed over, and any other refusal skips the
     ("remove d", false),
   )
   var dig = Dig(small_site())
-  _ = say(edit dig, "sieve b, date 1")
+  _ = say(edit dig, "sieve b, date 1" + ", next".repeat(each(0, 4)))
   _ = say(edit dig, "{refused}, remove b")
   expect dig.face(:b)?.layer.kind == if goes_on { :mosaic } else { :fire }
 }
@@ -105,4 +113,14 @@ test "a job that was already done ends no day, so \"next\" can follow it" {
   var dig = Dig(small_site())
   _ = say(edit dig, "dsr b")
   expect say(edit dig, "draw c, next").last() == "Day 3 of 30. 3 diggers free, £300. Your orders?"
+}
+
+test "a dating that the grant can't cover skips the rest of its line" {
+  var dig = Dig(grainy_site())
+  expect say(edit dig, "sieve d, date 1 2 3 4 5 6 7, remove d").last_items(4) == [
+    "#6 grain goes to the lab for £50. It's due on day 25.",
+    "The lab wants £50, and you don't have it.",
+    "The rest of the line was skipped.",
+    "Day 1 of 30. 2 diggers free, £0. Your orders?",
+  ]
 }
