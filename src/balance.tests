@@ -1,5 +1,5 @@
 // Plays whole games in a few styles, to check that good digging pays and that no style gets it all.
-import ./dig { Dig }
+import ./dig { Dig, Service }
 import ./fixtures { wait_for_lab }
 import ./past
 import ./score
@@ -10,6 +10,14 @@ type Style =
   | plodder          // draws and sieves everything, one spot at a time
   | thinker          // takes four spots down together, and sieves where a find shows
 
+// Rushes a sample only if the queue is too slow. Returns whether the lab took the find.
+fn pay_for(edit dig: Dig, number: Int) -> Bool {
+  service =
+    Service.all.first_where(offer => dig.lab_refusal(number, offer) is none) else return false
+  _ = dig.date(number, service)
+  true
+}
+
 // Pays for as many finds as the lab will take, dearest first. Until the dig is over, that's only
 // samples, since coins and pottery can wait.
 fn pay(edit dig: Dig, style: Style) {
@@ -18,7 +26,7 @@ fn pay(edit dig: Dig, style: Style) {
   for number in numbers.sorted_by(number => -labels[number - 1].kind.price) {
     if not labels[number - 1].kind.is_sample and not dig.is_over() { continue }
     if style == :thinker and has_like(dig, number) { continue }
-    if dig.lab_refusal(number) is none { _ = dig.date(number) }
+    _ = pay_for(edit dig, number)
   }
 }
 
@@ -104,8 +112,8 @@ fn can_date_mosaic(seed: Int, spot: Spot) -> Bool {
   for second in 1..=dig.labels().size {
     for first in 1..second {
       var paid = copy dig
-      _ = paid.date(first)
-      _ = paid.date(second)
+      expect pay_for(edit paid, first)
+      expect pay_for(edit paid, second)
       wait_for_lab(edit paid)
       mosaic = paid.records.drawings.first_where(drawing => drawing.layer.kind == :mosaic)
         else return false

@@ -7,14 +7,23 @@ pub table Job | letter: Char {
   remove      | 'r'
 }
 
-pub type Command = work(Job, Spot) | date(Int) | next | look | finds | notes | help | finish
+pub type Command =
+  | work(Job, Spot)
+  | date(Int)
+  | rush(Int)
+  | next
+  | look
+  | finds
+  | notes
+  | help
+  | finish
 
 pub type Mistake =
   | unknown_order(Text)
   | needs_spot(order: Text)
   | not_a_spot(Text)
   | spot_or_draw
-  | needs_find
+  | needs_find(order: Text)
   | not_a_number(Text)
   | takes_nothing(order: Text)
 
@@ -49,7 +58,7 @@ fn could_be_draw(words: [Str], at: Size) -> Bool {
 spec fn is_order(order: Str, arguments: [Str]) -> Bool {
   if plain_command(order) is not none { return arguments.is_empty() }
   if arguments.is_empty() { return false }
-  if order == "date" {
+  if order == "date" or order == "rush" {
     return every word in arguments { word.trim_prefix("#").to_int() is not none }
   }
 
@@ -78,10 +87,11 @@ fn parse_order(order: Str, arguments: [Str]) -> List<Command> {
   if plain_command(order) is some(command) {
     if not arguments.is_empty() { fail Mistake.takes_nothing(order) }
     commands.push(command)
-  } else if order == "date" {
-    if arguments.is_empty() { fail Mistake.needs_find }
+  } else if order == "date" or order == "rush" {
+    if arguments.is_empty() { fail Mistake.needs_find(order) }
     for word in arguments {
-      commands.push(:date(word.trim_prefix("#").to_int() else fail Mistake.not_a_number(word)))
+      number = word.trim_prefix("#").to_int() else fail Mistake.not_a_number(word)
+      commands.push(if order == "rush" { :rush(number) } else { :date(number) })
     }
   } else {
     jobs = jobs_named(order) else fail Mistake.unknown_order(order)

@@ -2,6 +2,7 @@ expect parse("draw a") == [:work(:draw, :a)]
 expect parse("  REMOVE A\tf ") == [:work(:remove, :a), :work(:remove, :f)]
 expect parse("d d") == [:work(:draw, :d)]
 expect parse("sieve c,date 2 #10, next") == [:work(:sieve, :c), :date(2), :date(10), :next]
+expect parse("RUSH 2 #10, date 3") == [:rush(2), :rush(10), :date(3)]
 expect parse(" , ") == []
 
 test "letters give several jobs at each spot in turn" {
@@ -15,7 +16,9 @@ test "one mistake spoils the whole line" {
   expect parse("darw a, remove a") fails :unknown_order("darw")
   expect parse("remove a g") fails :not_a_spot("g")
   expect parse("look, sieve") fails :needs_spot("sieve")
-  expect parse("date") fails :needs_find
+  expect parse("date") fails :needs_find("date")
+  expect parse("rush") fails :needs_find("rush")
+  expect parse("rush 2 r b") fails :not_a_number("r")
   expect parse("date 99999999999999999999") fails :not_a_number(_)
   expect parse("finish a") fails :takes_nothing("finish")
 }
@@ -57,7 +60,7 @@ fn is_read(line: Str) -> Bool {
 
 // Every letter is tried as an order, so that a new short form can't clash with a spot unnoticed.
 fn short_orders() -> List<Text> {
-  names = "draw sieve remove ds dr sr dsr date next look finds notes report help finish quit ?"
+  names = "draw sieve remove ds dr sr dsr date rush next look finds notes report help finish quit ?"
   letters = "a b c d e f g h i j k l m n o p q r s t u v w x y z"
   endings = ["", " 1", " #2", " a", " b", " c", " d", " e", " f", " c d", " d e", " e c", " c d e"]
   words = names.words().list() + letters.words().list()

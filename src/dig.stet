@@ -26,8 +26,16 @@ data Bag {
 // All that's known of a bagged find without the lab.
 pub data Label { layer: Layer, spot: Spot, kind: FindKind }
 
+// A sample waits its turn at the lab, unless it's rushed.
+pub table Service | price_factor: Int {
+  standard        | 1
+  rush            | 2
+}
+
+pub fn Service.price(self, kind: FindKind) -> Int { @price_factor * kind.price }
+
 // A sample that has been paid for. This says nothing of its result.
-pub data Sample { find_number: Int, price: Int, due_day: Int }
+pub data Sample { find_number: Int, service: Service, price: Int, due_day: Int }
 
 // What paying for a find gets.
 pub type Receipt = dated(LabResult) | sent(Sample)
@@ -46,6 +54,7 @@ pub type Refusal =
   | no_such_find(Int)
   | already_dated(Int)
   | already_sent(Int)
+  | not_a_sample
   | too_late(Int)
   | cannot_afford(price: Int)
 
@@ -359,32 +368,44 @@ pub fn Dig.at_lab(self, find_number: Int) -> Sample? {
 }
 
 // When a sample would be due if it were sent now. This is none if that's too late.
-pub fn Dig.next_due_day(self) -> Int? {
-  due_day = max(@day(), @sent.last()?.due_day else @day()) + lab_days
+pub fn Dig.next_due_day(self, service: Service) -> Int? {
+  last_queued = @sent.last_where(sample => sample.service == :standard)
+  due_day = match service {
+    :standard => max(@day(), last_queued?.due_day else @day()) + lab_days
+    :rush => @day() + 1
+  }
+
   if due_day <= last_due_day { due_day } else { none }
 }
 
 // Why the lab wouldn't take a find now.
-pub fn Dig.lab_refusal(self, find_number: Int) -> Refusal? {
+pub fn Dig.lab_refusal(self, find_number: Int, service: Service) -> Refusal? {
   if not 1 <= find_number <= @bags.size { return :no_such_find(find_number) }
   if @records.result_for(find_number) is not none { return :already_dated(find_number) }
   if @at_lab(find_number) is not none { return :already_sent(find_number) }
 
   kind = @bags[find_number - 1].find.kind
-  if kind.is_sample and @next_due_day() is none { return :too_late(find_number) }
-  if kind.price > @money { :cannot_afford(kind.price) } else { none }
+  if service == :rush and not kind.is_sample { return :not_a_sample }
+  if kind.is_sample and @next_due_day(service) is none { return :too_late(find_number) }
+
+  price = service.price(kind)
+  if price > @money { :cannot_afford(price) } else { none }
 }
 
 // Pays to date a find, which takes no digger. A sample goes to the lab. Any other find is dated at
 // once, even after the last day.
-pub fn Dig.date(edit self, find_number: Int) -> Receipt {
+pub fn Dig.date(edit self, find_number: Int, service: Service = :standard) -> Receipt {
   // Any bagged find can be paid for once, by a player who has the price, unless it's too late.
   claim succeeds
     == (1 <= find_number <= @bags.size
       and not (old @records.results).any(dated => dated.find_number == find_number)
       and not (old @sent).any(sample => sample.find_number == find_number)
-      and (if @bags[find_number - 1].find.kind.is_sample { (old self).next_due_day() is not none })
-      and @bags[find_number - 1].find.kind.price <= old @money)
+      and (if @bags[find_number - 1].find.kind.is_sample {
+        (old self).next_due_day(service) is not none
+      } else {
+        service == :standard
+      })
+      and service.price(@bags[find_number - 1].find.kind) <= old @money)
   claim if fails { identical(self, old self) }
 
   // What's paid for goes into the records or to the lab, and nothing else does.
@@ -402,12 +423,12 @@ pub fn Dig.date(edit self, find_number: Int) -> Receipt {
   claim @records.drawings == old @records.drawings and @bags == old @bags
   claim @left == old @left and @shifts_used == old @shifts_used and identical(@sieved, old @sieved)
 
-  if @lab_refusal(find_number) is some(refusal) { fail refusal }
+  if @lab_refusal(find_number, service) is some(refusal) { fail refusal }
   bag = @bags[find_number - 1]
-  price = bag.find.kind.price
+  price = service.price(bag.find.kind)
   if bag.find.kind.is_sample {
-    due_day = @next_due_day() else panic("a late sample is refused")
-    sample = Sample { find_number, price, due_day }
+    due_day = @next_due_day(service) else panic("a late sample is refused")
+    sample = Sample { find_number, service, price, due_day }
     @money -= price
     @sent.push(sample)
     :sent(sample)

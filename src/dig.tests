@@ -111,3 +111,30 @@ test "a sample may be due on day 31, and no later" {
     expect dig.date(1) fails :too_late(1)
   }
 }
+
+test "rushed samples cost double, come tomorrow, and leave the queue as it was" {
+  var dig = Dig(grainy_site())
+  _ = dig.sieve(:d)
+  for at, service in [Service.rush, :standard, :rush, :standard] { _ = dig.date(at + 1, service) }
+  expect dig.sent.map(sample => (sample.price, sample.due_day))
+    == [(100, 2), (50, 5), (100, 2), (50, 9)]
+  expect dig.date(5, :rush) fails :cannot_afford(100)
+}
+
+test "with no time and no money, the first refusal that applies is given" {
+  var dig = Dig(grainy_site())
+  _ = dig.sieve(:d)
+  _ = dig.remove(:a)
+  _ = dig.sieve(:a)
+  while dig.day() < 30 { dig.end_day() }
+  for number in 1..=3 { _ = dig.date(number, :rush) }
+
+  service = each(Service.all)
+  expect dig.date(1, service) fails :already_sent(1)
+  wait_for_lab(edit dig)
+  expect dig.date(10, service) fails :no_such_find(10)
+  expect dig.date(1, service) fails :already_dated(1)
+  expect dig.date(8, :rush) fails :not_a_sample
+  expect dig.date(4, service) fails :too_late(4)
+  expect dig.date(8) fails :cannot_afford(10)
+}

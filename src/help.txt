@@ -7,6 +7,7 @@ Each job takes one digger for the day, and works on the top layer at a spot.
   next       End the day early.
 These take no digger.
   date 3     Pay to date find #3.
+  rush 3     Pay double to have sample #3 back from the lab tomorrow.
   look       The trench.           finds    Your finds, and what dating costs.
   notes      What you can prove.   finish   Stop, and read the final report.
 Orders can share a line, as in "draw a, remove a b". The jobs shorten to d, s

@@ -8,7 +8,7 @@ import ./report
 import ./site { Layer, Site, Spot }
 import ./talk
 
-pub type Order = draw(Spot) | sieve(Spot) | remove(Spot) | date(Int) | next
+pub type Order = draw(Spot) | sieve(Spot) | remove(Spot) | date(Int) | rush(Int) | next
 
 pub fn line_for(order: Order) -> Text {
   match order {
@@ -16,6 +16,7 @@ pub fn line_for(order: Order) -> Text {
     :sieve(spot) => "sieve {spot.letter}"
     :remove(spot) => "remove {spot.letter}"
     :date(number) => "date {number}"
+    :rush(number) => "rush {number}"
     :next => "next"
   }
 }
@@ -31,6 +32,7 @@ pub fn random_orders(seed: Int) -> List<Order> {
     }
 
     if rng.chance(0.7) { orders.push(:date(rng.between(0, 1 + orders.size / 4))) }
+    if rng.chance(0.2) { orders.push(:rush(rng.between(0, 1 + orders.size / 4))) }
     if rng.chance(0.05) { orders.push(:next) }
   }
 
@@ -92,7 +94,8 @@ fn Referee.results_on(edit self, day: Int) -> List<Text> {
 }
 
 fn Referee.carry_out(edit self, order: Order) -> Text {
-  if order is :date(number) { return @date(number) }
+  if order is :date(number) { return @date(number, false) }
+  if order is :rush(number) { return @date(number, true) }
   if @jobs == 90 { return "Your 30 days are up." }
   :draw(spot) | :sieve(spot) | :remove(spot) = order else {
     @jobs = (@jobs + 1).round_up(3)
@@ -157,23 +160,27 @@ fn Referee.follow_line(edit self, orders: [Order]) -> List<Text> {
   answers
 }
 
-fn Referee.date(edit self, number: Int) -> Text {
+fn Referee.date(edit self, number: Int, is_rushed: Bool) -> Text {
   (place, find) = @bagged.get(number - 1) else return "There's no find #{number}."
   if @dated.has(number) { return "Find #{number} is already dated." }
   if @at_lab.has(number) { return "Find #{number} is already at the lab." }
+  if is_rushed and not is_sample(find) { return "Only a sample can be rushed." }
 
-  due_day = @queued_day()
-  if is_sample(find) and due_day > 31 { return "The lab can't have #{number} ready in time." }
-  if price(find) > @money {
-    return "The lab wants £{price(find)}, and you don't have it."
+  (cost, due_day) = if is_rushed {
+    (2 * price(find), @today() + 1)
+  } else {
+    (price(find), @queued_day())
   }
 
-  @money -= price(find)
+  if is_sample(find) and due_day > 31 { return "The lab can't have #{number} ready in time." }
+  if cost > @money { return "The lab wants £{cost}, and you don't have it." }
+
+  @money -= cost
   if not is_sample(find) { return @tell(number) }
 
   @at_lab[number] = due_day
-  @lab_is_free_on = due_day
-  "#{number} {find.kind.name} goes to the lab for £{price(find)}. It's due on day {due_day}."
+  if not is_rushed { @lab_is_free_on = due_day }
+  "#{number} {find.kind.name} goes to the lab for £{cost}. It's due on day {due_day}."
 }
 
 fn Referee.tell(edit self, number: Int) -> Text {
@@ -306,6 +313,8 @@ fn Referee.check_finds(self, text: Str) {
       expect rows[at][2..] == [find.kind.name, "due on day {due_day}"]
     } else if not is_sample(find) or @queued_day() <= 31 {
       expect rows[at][2..] == [find.kind.name, "£{price(find)} to date"]
+    } else if @today() <= 30 {
+      expect rows[at][2..] == [find.kind.name, "£{2 * price(find)} to rush"]
     } else {
       expect rows[at][2..] == [find.kind.name, "too late"]
     }
@@ -461,6 +470,7 @@ test "the shared lines reach a refused \"next\", and each refusal that skips the
     "Your 30 days",
     "There's only bedrock",
     "There's no find",
+    "Only a sample",
     "The lab can't",
     "The lab wants",
   ]

@@ -1,7 +1,7 @@
 // Carries out each line that the player types, and words the answer.
 import unicode
 import ./commands { Command, Mistake }
-import ./dig { Dig, Refusal, days, diggers, grant, lab_days, last_due_day }
+import ./dig { Dig, Refusal, Service, days, diggers, grant, lab_days, last_due_day }
 import ./finds { FindKind }
 import ./picture
 import ./records { LabResult }
@@ -58,7 +58,11 @@ pub fn opening(dig: Dig) -> Text {
 // What the list of finds says in place of a date.
 fn prospect(dig: Dig, find_number: Int, kind: FindKind) -> Text {
   if dig.at_lab(find_number) is some(sample) { return "due on day {sample.due_day}" }
-  if not kind.is_sample or dig.next_due_day() is not none { return "£{kind.price} to date" }
+  if not kind.is_sample or dig.next_due_day(:standard) is not none {
+    return "£{kind.price} to date"
+  }
+
+  if dig.next_due_day(:rush) is not none { return "£{Service.rush.price(kind)} to rush" }
   "too late"
 }
 
@@ -124,8 +128,8 @@ fn announce(dig: Dig, dated: LabResult) -> Text {
   "#{dated.find_number}, from {named(layer)}: {dated.dating.name}, {made}. Score: {points}.\n"
 }
 
-fn date(edit dig: Dig, find_number: Int) -> Text {
-  match dig.date(find_number) {
+fn date(edit dig: Dig, find_number: Int, service: Service) -> Text {
+  match dig.date(find_number, service) {
     :dated(dated) => announce(dig, dated)
     :sent(sample) => {
       name = "#{find_number} {dig.labels()[find_number - 1].kind.name}"
@@ -148,7 +152,8 @@ fn carry_out(edit dig: Dig, command: Command) -> Text {
     :work(:draw, spot) => draw(edit dig, spot)
     :work(:sieve, spot) => sieve(edit dig, spot)
     :work(:remove, spot) => remove(edit dig, spot)
-    :date(find_number) => date(edit dig, find_number)
+    :date(find_number) => date(edit dig, find_number, :standard)
+    :rush(find_number) => date(edit dig, find_number, :rush)
     :next => {
       dig.end_day()
       "The diggers go home.\n"
@@ -170,6 +175,7 @@ fn explain_refusal(refusal: Refusal) -> Text {
     :no_such_find(number) => "There's no find #{number}."
     :already_dated(number) => "Find #{number} is already dated."
     :already_sent(number) => "Find #{number} is already at the lab."
+    :not_a_sample => "Only a sample can be rushed."
     :too_late(number) => "The lab can't have #{number} ready in time."
     :cannot_afford(price) => "The lab wants £{price}, and you don't have it."
   }
@@ -181,7 +187,7 @@ fn explain_mistake(mistake: Mistake) -> Text {
     :needs_spot(order) => "Say where, as in \"{order} a\"."
     :not_a_spot(word) => "\"{word}\" isn't a spot. They're A to F, and a comma goes between orders."
     :spot_or_draw => "\"d\" there could be spot D or \"draw\". Split the order with a comma."
-    :needs_find => "Say which find, as in \"date 1\"."
+    :needs_find(order) => "Say which find, as in \"{order} 1\"."
     :not_a_number(word) => "\"{word}\" isn't the number of a find."
     :takes_nothing(order) => "Nothing goes after \"{order}\"."
   }

@@ -85,7 +85,9 @@ test "work that was already done is passed over, and any other refusal skips the
   (refused, goes_on) = each(
     ("sieve b", true),
     ("date 1", true),
+    ("rush 1", true),
     ("date 2", false),
+    ("rush 2", false),
     ("sieve d", false),
     ("remove d", false),
   )
@@ -102,7 +104,8 @@ test "the orders after \"finish\" aren't carried out" {
 
 test "nothing but work lets \"next\" follow the job that ended a day" {
   last_job = each("draw a", "sieve a", "remove a")
-  between = each("", "look", "finds", "notes", "help", "date 1 1", "draw c", "sieve b", "n")
+  between =
+    each("", "look", "finds", "notes", "help", "date 1 1", "rush 1", "draw c", "sieve b", "n")
   var dig = Dig(small_site())
   _ = say(edit dig, "ds b")
   expect say(edit dig, "{last_job}, {between}, next").has("That day has already ended.")
