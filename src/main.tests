@@ -103,8 +103,10 @@ test "\"next\" is refused after the day's last job, but not on a line of its own
     expect answers_to(["dsr b, next", "next"])
       == fire_at_b_is_dug + [
         "That day has already ended.",
+        "Samples to send: #2. The next would be due on day 6.",
         "Day 2 of 30. 3 diggers free, £300. Your orders?",
         "The diggers go home.",
+        "Samples to send: #2. The next would be due on day 7.",
         "Day 3 of 30. 3 diggers free, £300. Your orders?",
       ]
   })
@@ -127,6 +129,7 @@ test "each \"next\" is refused until somebody works, and the line goes on" with 
         "Drew rubbish 108 at B.",
         "The diggers go home.",
         "The diggers go home.",
+        "Samples to send: #2. The next would be due on day 8.",
         "Day 4 of 30. 3 diggers free, £300. Your orders?",
       ]
   })

@@ -257,6 +257,22 @@ fn Referee.status(self) -> Text {
   "Day {@today()} of 30. {free} free, £{@money}."
 }
 
+fn Referee.reminder(self) -> List<Text> {
+  var numbers = List<Text>()
+  for at, bag in @bagged {
+    find = bag.1
+    if not is_sample(find) or @dated.has(at + 1) or @at_lab.has(at + 1) { continue }
+    can_queue = @queued_day() <= 31 and price(find) <= @money
+    can_rush = @today() <= 30 and 2 * price(find) <= @money
+    if can_queue or can_rush { numbers.push("#{at + 1}") }
+  }
+
+  if numbers.is_empty() { return [] }
+  start = "Samples to send: {numbers.join(", ")}."
+  if @queued_day() > 31 { return ["{start} Only \"rush\" is in time."] }
+  ["{start} The next would be due on day {@queued_day()}."]
+}
+
 // The cells of each row of the table whose heading begins with `heading`.
 fn table_in(text: Str, heading: Str) -> List<List<Text>> {
   lines = text.lines()
@@ -396,10 +412,15 @@ fn Referee.check_final_report(self, text: Str) {
 // Follows a line, checks the game's answer to it, and returns what `follow_line` does.
 fn Referee.check_line(edit self, orders: [Order], text: Str) -> List<Text> {
   lines = text.lines()
+  first_day = @today()
   starts = @follow_line(orders)
   for at, start in starts { expect lines[at].first_bytes(start.size) == start }
   expect lines.size == starts.size + 1 or lines[starts.size] == ""
   expect lines.last()?.starts_with(@status()) == true
+
+  reminder: List<Text> = if @today() > first_day { @reminder() } else { [] }
+  expect lines.count(line => line.starts_with("Samples")) == reminder.size
+  if reminder is [line] { expect lines[lines.size - 2] == line }
   starts
 }
 

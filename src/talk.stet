@@ -85,6 +85,23 @@ fn find_list(dig: Dig) -> Text {
   unicode.format_table(rows, [:right])
 }
 
+// Lists the samples that the lab would take now, if there are any.
+fn reminder(dig: Dig) -> Text {
+  var numbers = List<Text>()
+  for at, label in dig.labels() {
+    is_accepted = Service.all.any(service => dig.lab_refusal(at + 1, service) is none)
+    if label.kind.is_sample and is_accepted { numbers.push("#{at + 1}") }
+  }
+
+  if numbers.is_empty() { return "" }
+  outlook = match dig.next_due_day(:standard) {
+    some(day) => "The next would be due on day {day}."
+    none => "Only \"rush\" is in time."
+  }
+
+  "Samples to send: {numbers.join(", ")}. {outlook}\n"
+}
+
 fn draw(edit dig: Dig, spot: Spot) -> Text {
   spots = dig.draw(spot)
   layer = dig.face(spot)?.layer else panic("it was just drawn")
@@ -263,6 +280,7 @@ pub fn answer(edit dig: Dig, line: Str) -> Answer {
 
   if dig.day() != first_day {
     text += "\n{if dig.is_over() { find_list(dig) } else { picture.trench(dig) }}\n"
+    text += reminder(dig)
   }
 
   Answer { text: text + status(dig) }
