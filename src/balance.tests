@@ -1,9 +1,10 @@
 // Plays whole games in a few styles, to check that good digging pays and that no style gets it all.
 import ./dig { Dig, Service }
+import ./finds { Dating, Find }
 import ./fixtures { wait_for_lab }
 import ./past
 import ./score
-import ./site { Spot }
+import ./site { Event, Layer, Patch, Site, Spot }
 
 type Style =
   | treasure_hunter  // sieves everything, and draws nothing
@@ -100,9 +101,12 @@ test "recording beats treasure hunting, thought beats plodding, and time is shor
   expect hunter + 15 <= plodder and plodder + 5 <= thinker and thinker <= 80
 }
 
+// Five buildings leave up to five layers each.
+const most_layers = 25
+
 // Records one spot in full, and tries paying for each pair of its finds.
-fn can_date_mosaic(seed: Int, spot: Spot) -> Bool {
-  var dig = Dig(past.invent(seed))
+fn can_date_mosaic(site: Site, spot: Spot) -> Bool {
+  var dig = Dig(site)
   while dig.face(spot) is not none {
     if not dig.is_top_drawn(spot) { _ = dig.draw(spot) }
     _ = dig.sieve(spot)
@@ -128,7 +132,30 @@ fn can_date_mosaic(seed: Int, spot: Spot) -> Bool {
 }
 
 test "the mosaic can always be dated to a century, within the days and the grant" (seed: Int) {
-  expect Spot.all.any(spot => can_date_mosaic(seed, spot))
+  site = past.invent(seed)
+  expect site.events.size <= most_layers
+  expect Spot.all.any(spot => can_date_mosaic(site, spot))
+}
+
+test "it can even if the two dearest samples are needed, from the bottom of the deepest stack" {
+  grain = Find {
+    kind: :grain,
+    dating: Dating { name: "", earliest: 250, latest: 350 },
+    shows: true,
+  }
+
+  var site = Site.new()
+  for level in 0..most_layers {
+    layer = Layer { number: 101 + level, kind: if level == 1 { :mosaic } else { :fire } }
+    site.begin(Event { layer, story: "" }, 300 + level)
+    site.lay(:a, Patch {
+      layer,
+      height: level + 1,
+      finds: if level is 0 | 2 { [grain] } else { [] },
+    })
+  }
+
+  expect can_date_mosaic(site, :a)
 }
 
 test "ranges hold the true year, and nobody beats the perfect score" (seed: Int, style: Style) {

@@ -1,5 +1,5 @@
 // Plays the same game on a site and on its twin, which differs in all that the player never saw or
-// paid for. Until the final report, the two mustn't be told apart.
+// got a result for. Until the final report, the two mustn't be told apart.
 import ./dig { Dig }
 import ./finds { Dating, Find }
 import ./past
@@ -87,6 +87,22 @@ test "nothing that's printed during the dig depends on what wasn't seen or dated
 // A short game leaves the most hidden.
 test "nor does anything in the first days" (seed: Int, count: u8) {
   expect_no_leak(past.invent(seed), random_orders(seed).first_items(count % 16))
+}
+
+test "nor does anything depend on a sample's result, up to the moment that it comes" {
+  var results = 0
+  for seed in 0..20 {
+    orders = random_orders(seed)
+    var game = Referee { site: past.invent(seed) }
+    for at, order in orders {
+      brings_result = game.follow(order).size > 1
+      if not brings_result { continue }
+      expect_no_leak(game.site, orders[..at])
+      results += 1
+    }
+  }
+
+  expect results >= 10
 }
 
 test "a layer's number says nothing about its age" {

@@ -4,13 +4,20 @@ set -eu
 
 for site in $(seq 1 100); do
   {
-    for _ in $(seq 1 15); do printf 'dsr b\ndsr c\ndr d\n'; done
+    for order in date date date date date date date rush rush rush rush rush rush rush rush; do
+      printf 'dsr b\ndsr c\ndr d\n'
+      printf "$order %s\n" $(seq 1 60)
+    done
     for _ in $(seq 1 30); do echo next; done
     for find in $(seq 1 60); do echo "date $find"; done
     printf 'look\nfinds\nnotes\nhelp\nfinish\n'
   } | "$PROGRAM" --site "$site" > out
   grep -q '^The builders are back' out
   grep -q '^Score: ' out
+
+  # Each sample that was sent is reported once.
+  sent=$(sed -n 's/^#\([0-9]*\) .* goes to the lab .*/\1/p' out | sort -n)
+  [ "$sent" = "$(sed -n 's/^The lab reports on #\([0-9]*\),.*/\1/p' out | sort -n)" ]
 
   # A line of the true history begins with the year, and ends with the report's range.
   sed -n '/^THE TRUE HISTORY/,/^$/p' out | awk -v site="$site" '
@@ -37,3 +44,11 @@ awk 'BEGIN {
 grep -q '^"d" there could be spot D' out
 [ "$(grep -c '^That day has already ended' out)" = 200000 ]
 grep -q '^Day 2 of 30. 3 diggers free' out
+
+# A sample that's named again and again is paid for once, and reported once.
+awk 'BEGIN {
+  printf "dsr b"; for (i = 0; i < 200000; i++) printf ", rush 2, date 2"; print ""
+}' | "$PROGRAM" --site 7 > out
+[ "$(grep -c '^Find #2 is already at the lab' out)" = 399999 ]
+[ "$(grep -c '^The lab reports on #2' out)" = 1 ]
+grep -q '^Day 2 of 30. 3 diggers free, £200' out
