@@ -83,6 +83,30 @@ pub type Dig {
   claim @sent.all_distinct(sample => sample.find_number)
   claim @records.results.all_distinct(dated => dated.find_number)
 
+  // Only a bagged sample goes to the lab, at its price or double, and it's due by day 31.
+  claim every sample in @sent {
+    1 <= sample.find_number <= @bags.size
+      and is_fair(sample, @bags[sample.find_number - 1].find.kind)
+  }
+
+  // The lab never works on two queued samples at once, and none overtakes another.
+  claim every later in 0..@sent.size {
+    every earlier in 0..later {
+      if @sent[earlier].service == :standard and @sent[later].service == :standard {
+        @sent[earlier].due_day + 4 <= @sent[later].due_day
+      }
+    }
+  }
+
+  // A sample's result isn't in the records until it has been paid for, and its day has come.
+  claim every dated in @records.results {
+    if dated.kind.is_sample {
+      any sample in @sent {
+        sample.find_number == dated.find_number and sample.due_day <= @shifts_used / 3 + 1
+      }
+    }
+  }
+
   // The records are true.
   claim every drawing in @records.drawings { is_true_of(drawing, @site) }
   claim every bag in @bags {
@@ -107,11 +131,12 @@ pub type Dig {
     (old @left).sum() - @left.sum() <= @shifts_used - old @shifts_used
   }
 
-  // Nothing that has been saved is lost.
+  // Nothing that has been saved is lost, and no due day changes.
   claim every method {
     extends(@records.drawings, old @records.drawings)
       and extends(@records.results, old @records.results)
       and extends(@bags, old @bags)
+      and extends(@sent, old @sent)
   }
 
   // Only a layer that's uncovered and still in the ground can be drawn or give up its finds, and
@@ -135,6 +160,22 @@ pub type Dig {
 
 spec fn extends<T: Exact>(now: [T], before: [T]) -> Bool {
   now.size >= before.size and identical(now[..before.size], before)
+}
+
+spec fn is_fair(sample: Sample, kind: FindKind) -> Bool {
+  kind.is_sample
+    and sample.price == (if sample.service == :rush { 2 * kind.price } else { kind.price })
+    and sample.due_day <= 31
+}
+
+pub spec fn has_result(records: Records, sample: Sample) -> Bool {
+  any dated in records.results { dated.find_number == sample.find_number }
+}
+
+pub spec fn has_all_that_is_due(dig: Dig) -> Bool {
+  every sample in dig.sent {
+    sample.due_day > dig.day() or has_result(dig.records, sample)
+  }
 }
 
 spec fn is_true_of(drawing: Drawing, site: Site) -> Bool {
@@ -164,6 +205,7 @@ pub fn Dig.new(take site: Site) -> Dig {
   claim identical(result.site, site)
   claim every spot: Spot { result.remaining(spot) == site.stack(spot) }
   claim result.records == Records {} and result.bags.is_empty() and result.sieved.is_empty()
+  claim result.sent.is_empty()
 
   left: List<Size> = site.stacks.map(stack => stack.size)
   Dig { site, left }
@@ -267,6 +309,7 @@ pub fn Dig.remove(edit self, spot: Spot) -> Layer {
   }
 
   claim @records == old @records and @bags == old @bags and identical(@sieved, old @sieved)
+  claim @sent == old @sent
 
   layer = @workface(spot).layer
   @left[Int(spot)] -= 1
@@ -278,7 +321,7 @@ pub fn Dig.remove(edit self, spot: Spot) -> Layer {
 pub fn Dig.draw(edit self, spot: Spot) -> List<Spot> {
   claim if fails { identical(self, old self) } else { @shifts_used == old @shifts_used + 1 }
   claim @left == old @left and @bags == old @bags and @records.results == old @records.results
-  claim identical(@sieved, old @sieved)
+  claim identical(@sieved, old @sieved) and @sent == old @sent
 
   // An uncovered layer can be drawn while there's time, and then it's on record wherever it shows.
   claim if not (old self).is_over()
@@ -319,7 +362,7 @@ pub fn Dig.draw(edit self, spot: Spot) -> List<Spot> {
 pub fn Dig.sieve(edit self, spot: Spot) -> Size {
   claim fails == ((old self).is_over() or @top(spot) is none or (old self).is_top_sieved(spot))
   claim if fails { identical(self, old self) } else { @shifts_used == old @shifts_used + 1 }
-  claim @left == old @left and @records == old @records
+  claim @left == old @left and @records == old @records and @sent == old @sent
 
   // It bags all the finds there, even those that don't show, and marks that one patch as sieved.
   claim if succeeds {
@@ -367,6 +410,16 @@ pub fn Dig.at_lab(self, find_number: Int) -> Sample? {
   @sent.first_where(sample => sample.find_number == find_number)
 }
 
+// The day that the last sample in the queue is due, or 0 if there has been none.
+spec fn queue_end(sent: [Sample]) -> Int {
+  at = sent.find_last_where(sample => sample.service != :rush) else return 0
+  sent[at].due_day
+}
+
+spec fn promised_day(dig: Dig, service: Service) -> Int {
+  if service == :rush { dig.day() + 1 } else { max(dig.day(), queue_end(dig.sent)) + 4 }
+}
+
 // When a sample would be due if it were sent now. This is none if that's too late.
 pub fn Dig.next_due_day(self, service: Service) -> Int? {
   last_queued = @sent.last_where(sample => sample.service == :standard)
@@ -401,7 +454,7 @@ pub fn Dig.date(edit self, find_number: Int, service: Service = :standard) -> Re
       and not (old @records.results).any(dated => dated.find_number == find_number)
       and not (old @sent).any(sample => sample.find_number == find_number)
       and (if @bags[find_number - 1].find.kind.is_sample {
-        (old self).next_due_day(service) is not none
+        promised_day(old self, service) <= 31
       } else {
         service == :standard
       })
@@ -417,6 +470,8 @@ pub fn Dig.date(edit self, find_number: Int, service: Service = :standard) -> Re
       :sent(sample) => sample.find_number == find_number
         and @records.results == old @records.results
         and @sent == old @sent + [sample]
+        and sample.service == service
+        and sample.due_day == promised_day(old self, service)
     }
   }
 
@@ -442,6 +497,16 @@ pub fn Dig.date(edit self, find_number: Int, service: Service = :standard) -> Re
 
 // Puts the next result that's due into the records. They come by due day, and then as sent.
 pub fn Dig.collect_result(edit self) -> LabResult? {
+  claim (result is none) == has_all_that_is_due(old self)
+  claim match result {
+    some(dated) => @records.results == old @records.results + [dated]
+    none => identical(self, old self)
+  }
+
+  // A result costs no more money or time.
+  claim identical(self, Dig { ..old self, records: @records })
+  claim @records.drawings == old @records.drawings
+
   waiting = @sent.filter(sample => @records.result_for(sample.find_number) is none)
   next = try waiting.min_by(sample => sample.due_day)
   if next.due_day > @day() { return none }
@@ -457,7 +522,7 @@ pub fn Dig.end_day(edit self) {
   claim if fails { identical(self, old self) } else { @day() == (old self).day() + 1 }
   claim if succeeds { @free_diggers() == 3 }
   claim @left == old @left and @records == old @records and @bags == old @bags
-  claim identical(@sieved, old @sieved)
+  claim identical(@sieved, old @sieved) and @sent == old @sent
 
   if @is_over() { fail Refusal.time_is_up }
   @shifts_used += @free_diggers()

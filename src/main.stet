@@ -2,7 +2,7 @@
 import cli
 import io
 import printf
-import ./dig { Dig }
+import ./dig { Dig, has_all_that_is_due, has_result }
 import ./past
 import ./report
 import ./talk
@@ -17,6 +17,13 @@ Options is cli.Cli { site as "--site NUMBER" }
 // Only the final report is told the truth, and no order is taken once it's written.
 claim never uses Dig.truth except [report.final_report]
 claim before talk.answer(_, _) { report.final_report never called }
+
+// Results only come early once the last order has been taken, and the report counts them all.
+claim before talk.answer(dig, _) { talk.closing never called and has_all_that_is_due(dig) }
+
+claim before report.final_report(dig) {
+  every sample in dig.sent { has_result(dig.records, sample) }
+}
 
 fn play(site_number: Int) {
   var dig = Dig(past.invent(site_number)), input = io.stdin()

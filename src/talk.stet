@@ -1,7 +1,10 @@
 // Carries out each line that the player types, and words the answer.
 import unicode
 import ./commands { Command, Mistake }
-import ./dig { Dig, Refusal, Service, days, diggers, grant, lab_days, last_due_day }
+import ./dig {
+  Dig, Refusal, Service, days, diggers, grant, has_all_that_is_due, has_result, lab_days,
+  last_due_day,
+}
 import ./finds { FindKind }
 import ./picture
 import ./records { LabResult }
@@ -146,6 +149,10 @@ fn announce(dig: Dig, dated: LabResult) -> Text {
 }
 
 fn date(edit dig: Dig, find_number: Int, service: Service) -> Text {
+  claim if succeeds and dig.records.results != (old dig).records.results {
+    result.ends_with(" Score: {score.total(dig.records)}.\n")
+  }
+
   match dig.date(find_number, service) {
     :dated(dated) => announce(dig, dated)
     :sent(sample) => {
@@ -156,6 +163,8 @@ fn date(edit dig: Dig, find_number: Int, service: Service) -> Text {
 }
 
 fn lab_reports(edit dig: Dig) -> Text {
+  claim has_all_that_is_due(dig)
+
   var text = ""
   while dig.collect_result() is some(dated) { text += "The lab reports on {announce(dig, dated)}" }
   text
@@ -231,6 +240,7 @@ pub fn answer(edit dig: Dig, line: Str) -> Answer {
   // No line loses a record, or wins back time or money, as putting back an earlier dig would.
   claim (old dig).records.drawings.is_prefix_of(dig.records.drawings)
   claim (old dig).records.results.is_prefix_of(dig.records.results)
+  claim (old dig).sent.is_prefix_of(dig.sent)
   claim dig.money <= (old dig).money and dig.shifts_used >= (old dig).shifts_used
 
   // A line with a mistake in it does nothing.
@@ -242,6 +252,12 @@ pub fn answer(edit dig: Dig, line: Str) -> Answer {
   // "next" never gives up a whole day that a job on this line has only just brought on.
   claim before Dig.end_day(now) {
     if now.free_diggers() == 3 and not now.is_over() { jobs_ended_before(now.shifts_used) }
+  }
+
+  // A result is in by the time of the first order or prompt of its day.
+  claim if has_all_that_is_due(old dig) { has_all_that_is_due(dig) }
+  claim before carry_out(now, _) {
+    if has_all_that_is_due(old dig) { has_all_that_is_due(now) }
   }
 
   orders = commands.parse(line) catch mistake {
@@ -288,6 +304,13 @@ pub fn answer(edit dig: Dig, line: Str) -> Answer {
 
 // Ends the dig. Any days that are left go by, which brings every outstanding result.
 pub fn closing(edit dig: Dig) -> Text {
+  claim every sample in dig.sent { has_result(dig.records, sample) }
+
+  // It loses no sample or record, and costs nothing.
+  claim dig.sent == (old dig).sent and dig.money == (old dig).money
+  claim dig.records.drawings == (old dig).records.drawings
+  claim (old dig).records.results.is_prefix_of(dig.records.results)
+
   while not dig.is_over() { dig.end_day() }
   lab_reports(edit dig)
 }
