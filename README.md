@@ -16,13 +16,20 @@ The game begins with its instructions, and `help` repeats them. On site 7, try t
 
     draw b, sieve b, remove b
     date 2
+    next, next, next, next
     notes
     finish
 
-They record the fire at spot B before it's destroyed, and date its charred barley:
+They record the fire at spot B before it's destroyed, and send its grain to the lab. The result
+comes on day 6, and then the notes show it:
 
     Layer     Years AD     Not before         Not after          Pts
     107 fire  955 to 1045  #2 charred barley  #2 charred barley    7
+
+Coins and pottery are dated at once, even after day 30. Hearths, grain and bones are samples, which
+queue at the lab and take four days each. `rush 2` costs double, skips the queue and is due tomorrow.
+The lab takes nothing that would be due after day 31, so each new day reminds you of what you can
+still send. If you finish early, the results that you've paid for come before the report.
 
 Put a comma between orders. If you type a space instead, the line does nothing. Since `d` is both a
 spot and short for `draw`, a `d` between two spots counts as such a slip, as in `r a d b`. There's
@@ -44,15 +51,25 @@ site.
   bagged twice. No record is ever lost.
 - Each job uses one of the 90 digger-days. While any are left, an uncovered layer can be removed,
   and can be drawn or sieved if it hasn't been.
-- A bagged find can be dated once, at its fixed price, if what's left of the £300 covers that.
-  Nothing else costs money.
+
+**The lab**
+- A bagged find can be paid for once, at its fixed price, if what's left of the £300 covers that.
+  Only a sample can be rushed, for double, and a sample is taken only if it's due by day 31. Nothing
+  else costs money.
+- A coin or a pot is dated at once. A queued sample is due four days after the later of today and
+  the last queued one's day, and a rushed one tomorrow. No due day ever changes.
+- A sample's result goes into the records once. Until the last order has been taken, that's never
+  before its due day, and always before any order is carried out on that day. Every sample that was
+  paid for has its result in the records that the final report is made from.
+- That each result is printed once, in the right place and order, is only tested. So are the choice
+  among refusals, the reminder and the list of finds.
 
 **Typing orders**
-- A refused job or dating changes nothing, nor does a line that's rejected as a mistake, and no line
-  wins back time or money. That a typed line does the jobs that it names, and no others, is only
-  tested.
+- A refused job or dating, rushed or not, changes nothing, nor does a line that's rejected as a
+  mistake, and no line wins back time or money. That a typed line does the jobs that it names, and
+  no others, is only tested.
 - After a refused job or dating, the rest of the line spends no time or money, unless that work was
-  already done.
+  already done, or that sample was already at the lab.
 - The words of two orders never pass as one order, unless they read `c d e` where they meet.
   Splitting a line into words, and rejecting all of it for one mistake, are only tested.
 - `next` never gives up a whole day that a job on the same line has only just brought on. That any
@@ -70,10 +87,10 @@ site.
 
 **Keeping the truth back**
 - Only the final report asks the dig for the true site, and no order is taken after it.
-- Until then, the code that prints gets the records, the face of each top layer and the labels on
-  the bags, and the notes get the records alone. None of those has a field for a true year or an
-  undated find's dates, and a face shows no hidden find. That nothing else slips out through them,
-  or through a refusal, is only tested.
+- Until then, the code that prints gets the records, the face of each top layer, the labels on the
+  bags and the samples' prices and due days, and the notes get the records alone. None of those has
+  a field for a true year or an undated find's dates, and a face shows no hidden find. That nothing
+  else slips out through them, or through a refusal, is only tested.
 
 ## What's checked as it runs
 As a site is invented, each layer is checked to be no older than those before it, and to hold only
@@ -82,11 +99,13 @@ unless the finds at one spot pin its mosaic down to a century.
 
 ## What's only tested
 - What's printed. src/referee.tests follows random games with a plain model of the rules, and checks
-  the answer to each job and dating, the captions, the list of finds, the notes, and the final
-  report's two tables, mosaic and percentage. It plays with one order on a line, and with several.
-  test/run.sh checks the printed ranges against the printed years on 100 sites. The pictures and the
-  reading of orders, including which mistake is reported, have examples.
+  the answer to each job and dating, the lab's reports, the reminder, the captions, the list of
+  finds, the notes, and the final report's two tables, mosaic and percentage. It plays with one
+  order on a line, and with several. test/run.sh checks the printed ranges against the printed years
+  on 100 sites, and that each sample is reported once. The pictures and the reading of orders,
+  including which mistake is reported, have examples.
 - That the dig gives nothing away. src/secrets.tests plays each game again on a twin site, with other
   years, other buried layers and other undated finds, and expects the same text up to the report.
+  A sample counts as undated there until its result comes.
 - That the mosaic can be dated to a century within the days and the grant.
 - That careful digging beats treasure hunting, by playing whole games in several styles.
