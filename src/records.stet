@@ -160,11 +160,7 @@ fn Records.chain(self, layer_number: Int, direction: Direction) -> List<Int> {
     }
 
     next = @neighbors(reached[done], direction)
-    for at, other in next {
-      invariant every added in next[..at] { reached.has(added) }
-
-      reached.push_unique(other)
-    }
+    for other in next { reached.push_unique(other) }
 
     done += 1
   }
@@ -232,6 +228,7 @@ pub fn Records.range(self, layer_number: Int) -> Range {
       }
     }
   } by {
+    // The argument is the same going down as going up.
     path_stays_inside(self, :down, under, layer_number, dated.layer_number, path)
   }
 
