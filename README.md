@@ -81,7 +81,8 @@ site.
   the drawings and the lab results. It also contains the true year.
 - No dated find is wasted: each range is as narrow as the finds that the drawings tie to it allow.
 - The score is the sum of the findings' points, by the rule in `help`. That's the number after
-  "Score" in the notes, in the lab's answer and at the end of the final report.
+  "Score" in the notes, in the lab's answer and at the end of the final report. Where several
+  results come together, that's proved of the last, and only tested of the others.
 - The table of what your records prove, in the notes and the final report, is made from one row for
   each finding. The proof stops there: the words in a row and their layout are only tested.
 

@@ -164,6 +164,7 @@ fn date(edit dig: Dig, find_number: Int, service: Service) -> Text {
 
 fn lab_reports(edit dig: Dig) -> Text {
   claim has_all_that_is_due(dig)
+  claim result.is_empty() or result.ends_with(" Score: {score.total(dig.records)}.\n")
 
   var text = ""
   while dig.collect_result() is some(dated) { text += "The lab reports on {announce(dig, dated)}" }
