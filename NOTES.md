@@ -1,7 +1,9 @@
 # Notes
 
 ## Open questions about the spec
-None.
+- Should `r 107 d 106` be accepted? Numbers and letters may be mixed "in any order", but that line
+  is also `r 107, d 106` without its comma, and would destroy the layer that I meant to draw. Rule 9
+  wins for now, so it's rejected as `r a d b` is. To work on spot D there, write `r 107, r d 106`.
 
 ## Rules that must always hold
 1. I can't remove a layer while another covers it at that spot.
@@ -21,6 +23,8 @@ None.
 11. Unless I finish first, a sample's result is neither told nor counted before its due day.
 12. Every sample that I pay for is paid for once, gets its result once, on its due day or when I
     finish, and counts in the final report.
+13. A job on a layer's number never draws, sieves or removes any other layer.
+14. It costs and records just what the same work by letters does.
 
 ## Other rules
 The game's `help` gives the orders, the kinds of evidence and the points.
@@ -54,8 +58,15 @@ The game's `help` gives the orders, the kinds of evidence and the points.
   never drawn, but no other.
 - A layer may be of the same year as the one under it, for all that the records show.
 - A line with a mistake in it does nothing, and the leftmost mistake is the one that's reported.
-- In a job's list of spots, a `d` with a spot on each side is a mistake, unless it comes straight
-  after `c` and straight before `e`. As an order, `f` is an unknown word.
+- In a job's list, a `d` with a spot or a layer's number on each side is a mistake, unless it comes
+  straight after `c` and straight before `e`. That goes by what's typed, and not by the spots that a
+  number stands for. As an order, `f` is an unknown word.
+- A layer's number is exactly three digits, from 100 to 999. When its job's turn comes, it stands
+  for the spots where that layer is uncovered, from A to F, or the first alone for `draw`.
+- Joined jobs cross a layer one job at a time: `dsr 106 c` is `d 106, s 106, r 106, dsr c`. The jobs
+  and spots that a refusal leaves undone count as the rest of the line.
+- A job on a layer that's uncovered nowhere gets "Layer 170 isn't uncovered anywhere.", even after
+  day 30, and whether the layer is buried, gone or was never there.
 - A refused order skips the rest of its line, unless it was refused because that work was already
   done, that sample was already at the lab, or that day had already ended.
 - The end of the input ends the dig, as `finish` does. A game isn't saved.
