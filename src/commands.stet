@@ -9,6 +9,7 @@ pub table Job | letter: Char {
 
 pub type Command =
   | work(Job, Spot)
+  | work_on_layer(Job, number: Int)
   | date(Int)
   | rush(Int)
   | next

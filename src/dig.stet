@@ -49,6 +49,7 @@ pub data Truth { site: read Site, still_buried: List<Layer> }
 pub type Refusal =
   | time_is_up
   | bedrock(Spot)
+  | not_uncovered(layer_number: Int)
   | already_drawn(Spot)
   | already_sieved(Spot)
   | no_such_find(Int)

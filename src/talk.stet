@@ -179,6 +179,7 @@ fn carry_out(edit dig: Dig, command: Command) -> Text {
     :work(:draw, spot) => draw(edit dig, spot)
     :work(:sieve, spot) => sieve(edit dig, spot)
     :work(:remove, spot) => remove(edit dig, spot)
+    :work_on_layer(_, _) => panic("a layer's number is spelled out first")
     :date(find_number) => date(edit dig, find_number, :standard)
     :rush(find_number) => date(edit dig, find_number, :rush)
     :next => {
@@ -197,6 +198,7 @@ fn explain_refusal(refusal: Refusal) -> Text {
   match refusal {
     :time_is_up => "Your {days} days are up."
     :bedrock(spot) => "There's only bedrock at {spot.letter}."
+    :not_uncovered(number) => "Layer {number} isn't uncovered anywhere."
     :already_drawn(spot) => "The top layer at {spot.letter} is already drawn."
     :already_sieved(spot) => "The top layer at {spot.letter} is already sieved."
     :no_such_find(number) => "There's no find #{number}."
@@ -230,6 +232,38 @@ spec fn only_repeats_were_refused() -> Bool {
 spec fn jobs_ended_before(shifts: Int) -> Bool {
   every carry_out(then, command) returned _ {
     if command is :work(_, _) { then.shifts_used < shifts }
+  }
+}
+
+// The steps that an order stands for just now. Only a job on a layer can have several.
+fn spell_out(dig: Dig, order: Command) -> List<Command> {
+  :work_on_layer(job, number) = order else return [order]
+  var spots = Spot.all.filter(spot => dig.face(spot)?.layer.number == number)
+  if spots.is_empty() { fail Refusal.not_uncovered(number) }
+
+  // One drawing takes in all the spots.
+  if job == :draw { spots.truncate(1) }
+  spots.map(spot => Command.work(job, spot))
+}
+
+// A refusal that ends its line, and whether it left any of its own order's steps untried.
+data Halt { refusal: Refusal, has_steps_left: Bool = false }
+
+// Carries out one order, and adds to `text` the answer to each step and the results that it brings.
+fn obey(edit dig: Dig, order: Command, edit text: Text) {
+  steps = spell_out(dig, order) catch refusal { fail Halt { refusal } }
+  for at, step in steps {
+    text += carry_out(edit dig, step) catch refusal {
+      // Where the work was done before, the steps and orders that follow still make sense.
+      if refusal is :already_drawn(_) | :already_sieved(_) | :already_dated(_) | :already_sent(_) {
+        text += "{explain_refusal(refusal)}\n"
+        continue
+      }
+
+      fail Halt { refusal, has_steps_left: at + 1 < steps.size }
+    }
+
+    text += lab_reports(edit dig)
   }
 }
 
@@ -279,20 +313,18 @@ pub fn answer(edit dig: Dig, line: Str) -> Answer {
       continue
     }
 
-    text += carry_out(edit dig, command) catch refusal {
-      text += "{explain_refusal(refusal)}\n"
-
-      // Where the work was done before, the orders that follow still make sense.
-      if refusal is :already_drawn(_) | :already_sieved(_) | :already_dated(_) | :already_sent(_) {
-        continue
+    shifts_before = dig.shifts_used
+    obey(edit dig, command, edit text) catch halt {
+      text += "{explain_refusal(halt.refusal)}\n"
+      if halt.has_steps_left or at + 1 < orders.size {
+        text += "The rest of the line was skipped.\n"
       }
 
-      if at + 1 < orders.size { text += "The rest of the line was skipped.\n" }
       break
     }
 
-    text += lab_reports(edit dig)
-    if command is :work(_, _) { last_job_ended_day = dig.free_diggers() == diggers }
+    has_worked = command != :next and dig.shifts_used > shifts_before
+    if has_worked { last_job_ended_day = dig.free_diggers() == diggers }
   }
 
   if dig.day() != first_day {

@@ -70,11 +70,14 @@ test "the opening fits a terminal" {
 
 test "any orders can be given, and a report written" (seed: Int, orders: List<Command>) {
   var dig = Dig(past.invent(seed))
-  for command in orders {
-    before = copy dig
-    _ = carry_out(edit dig, command) catch _ { expect dig.records == before.records }
-    _ = lab_reports(edit dig)
-    expect score.total(dig.records) >= score.total(before.records)
+  for order in orders {
+    steps = spell_out(dig, order) catch _ { continue }
+    for step in steps {
+      before = copy dig
+      _ = carry_out(edit dig, step) catch _ { expect dig.records == before.records }
+      _ = lab_reports(edit dig)
+      expect score.total(dig.records) >= score.total(before.records)
+    }
   }
 
   _ = closing(edit dig)
@@ -126,4 +129,29 @@ test "a dating that the grant can't cover skips the rest of its line" {
     "The rest of the line was skipped.",
     "Day 1 of 30. 2 diggers free, £0. Your orders?",
   ]
+}
+
+test "a layer's number stands for the spots where it's uncovered, or the first for a drawing" {
+  var dig = Dig(small_site())
+  expect spell_out(dig, :work_on_layer(:sieve, 102)) == [:work(:sieve, :a)]
+  _ = dig.remove(:c)
+  expect spell_out(dig, :work_on_layer(:remove, 102)) == [:work(:remove, :a), :work(:remove, :c)]
+  expect spell_out(dig, :work_on_layer(:draw, 102)) == [:work(:draw, :a)]
+}
+
+test "a layer that's gone, buried or unheard of is refused, even after the last day" {
+  var dig = Dig(small_site()), text = ""
+  _ = say(edit dig, "remove b c" + ", next".repeat(each(0, 30)))
+  number = each(104, 103, 170)
+  expect obey(edit dig, :work_on_layer(each(commands.Job.all), number), edit text) fails Halt {
+    refusal: :not_uncovered(number),
+    has_steps_left: false,
+  }
+}
+
+test "a job on a layer passes over a spot where it was already done" {
+  var dig = Dig(small_site()), text = ""
+  _ = dig.sieve(:b)
+  obey(edit dig, :work_on_layer(:sieve, 104), edit text)
+  expect text == "The top layer at B is already sieved.\nSieved fire 104 at C: nothing.\n"
 }
