@@ -1,4 +1,4 @@
-// Reads a line of orders, such as "draw a, remove a b, date 3".
+// Reads a line of orders, such as "draw a, remove 106 b, date 3".
 import ./site { Spot }
 
 pub table Job | letter: Char {
@@ -46,13 +46,22 @@ fn jobs_named(word: Str) -> List<Job>? {
   if jobs.map(job => "{job.letter}").join("") == word { jobs } else { none }
 }
 
-// A "d" between two spots may be a "draw" that has lost its comma, as in "r a d b". The run "c d e"
-// is let through, so that the spots can be listed in order.
+// A layer's number is written as three digits, from 100 to 999.
+fn layer_named(word: Str) -> Int? {
+  if word.size == 3 and word.parse_digits(10) is some(number) and number >= 100 { return number }
+  none
+}
+
+fn is_spot_or_layer(word: Str) -> Bool {
+  Spot.from_name(word) is not none or layer_named(word) is not none
+}
+
+// A "d" between two spots or layers may be a "draw" that has lost its comma, as in "r a d b" or
+// "r 107 d 106". The run "c d e" is let through, so that the spots can be listed in order.
 fn could_be_draw(words: [Str], at: Size) -> Bool {
   if words[at] != "d" or at == 0 or at == words.size - 1 { return false }
-  before = Spot.from_name(words[at - 1]) else return false
-  after = Spot.from_name(words[at + 1]) else return false
-  (before, after) != (:c, :e)
+  (before, after) = (words[at - 1], words[at + 1])
+  is_spot_or_layer(before) and is_spot_or_layer(after) and not (before == "c" and after == "e")
 }
 
 // Whether the words between two commas are accepted.
@@ -64,7 +73,7 @@ spec fn is_order(order: Str, arguments: [Str]) -> Bool {
   }
 
   jobs_named(order) is not none
-    and (every word in arguments { Spot.from_name(word) is not none })
+    and (every word in arguments { is_spot_or_layer(word) })
     and every at in 1..arguments.size - 1 {
       if arguments[at] == "d" { arguments[at - 1] == "c" and arguments[at + 1] == "e" }
     }
@@ -98,9 +107,13 @@ fn parse_order(order: Str, arguments: [Str]) -> List<Command> {
     jobs = jobs_named(order) else fail Mistake.unknown_order(order)
     if arguments.is_empty() { fail Mistake.needs_spot(order) }
     for at, word in arguments {
-      spot = Spot.from_name(word) else fail Mistake.not_a_spot(word)
       if could_be_draw(arguments, at) { fail Mistake.spot_or_draw }
-      for job in jobs { commands.push(:work(job, spot)) }
+      if Spot.from_name(word) is some(spot) {
+        for job in jobs { commands.push(:work(job, spot)) }
+      } else {
+        number = layer_named(word) else fail Mistake.not_a_spot(word)
+        for job in jobs { commands.push(:work_on_layer(job, number)) }
+      }
     }
   }
 

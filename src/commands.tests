@@ -12,6 +12,22 @@ test "letters give several jobs at each spot in turn" {
   expect parse(each("rd a", "rr a", "dr. a")) fails :unknown_order(_)
 }
 
+test "a layer's number can stand in place of a spot, and takes its jobs one at a time" {
+  expect parse("r 107 c 106")
+    == [:work_on_layer(:remove, 107), :work(:remove, :c), :work_on_layer(:remove, 106)]
+  expect parse("dsr 106 c") == parse("d 106, s 106, r 106, dsr c")
+  expect parse("date 106") == [:date(106)]
+}
+
+test "a layer's number is three digits, from 100 to 999" {
+  for number in 100..=999 {
+    expect parse("s {number}") == [:work_on_layer(:sieve, number)]
+  }
+
+  word = each("12", "099", "000", "0107", "1000", "#107", "+107", "+12", "-12", "1e2", "10a", "1_0")
+  expect parse("r {word}") fails :not_a_spot(word)
+}
+
 test "one mistake spoils the whole line" {
   expect parse("darw a, remove a") fails :unknown_order("darw")
   expect parse("remove a g") fails :not_a_spot("g")
@@ -42,9 +58,19 @@ test "a \"d\" that's first, last or in \"c d e\" is a spot, and excuses no other
   expect parse(each("r d d d", "r c d e d a", "r c d d e", "r c a d b e")) fails :spot_or_draw
 }
 
+test "a layer's number counts as a spot on either side of a \"d\"" {
+  expect parse(
+    each("r 107 d 106", "r a d 106", "r 107 d b", "r c d 106", "r 107 d e")
+  ) fails :spot_or_draw
+  expect parse("r d 107 d") == parse("r d, r 107, r d")
+  expect parse("r 107 c d e 108") == parse("r 107, r c d e, r 108")
+}
+
 test "the leftmost mistake is reported" {
   expect parse(each("d a, r a d e x", "r a d b, darw a")) fails :spot_or_draw
   expect parse(each("r a d x", "r x d b", "r x a d b")) fails :not_a_spot("x")
+  expect parse("r 107 d 106 x") fails :spot_or_draw
+  expect parse(each("r 107 d 12", "r 12 d 106")) fails :not_a_spot("12")
   expect parse(each("darw a d b", "darw a, r a d b")) fails :unknown_order("darw")
 }
 
@@ -62,7 +88,9 @@ fn is_read(line: Str) -> Bool {
 fn short_orders() -> List<Text> {
   names = "draw sieve remove ds dr sr dsr date rush next look finds notes report help finish quit ?"
   letters = "a b c d e f g h i j k l m n o p q r s t u v w x y z"
-  endings = ["", " 1", " #2", " a", " b", " c", " d", " e", " f", " c d", " d e", " e c", " c d e"]
+  endings: List<Str> = [
+    "", " 1", " #2", " a", " b", " c", " d", " e", " f", " c d", " d e", " e c", " c d e",
+  ] + [" 106", " 106 c", " 106 d", " d 106", " e 106"]
   words = names.words().list() + letters.words().list()
   words.flat_map(word => endings.map(ending => "{word}{ending}")).filter(order => is_read(order))
 }

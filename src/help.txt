@@ -12,6 +12,7 @@ These take no digger.
   notes      What you can prove.   finish   Stop, and read the final report.
 Orders can share a line, as in "draw a, remove a b". The jobs shorten to d, s
 and r, which join up: "dsr c" draws, sieves and removes at C.
+A job can name a layer: "sieve 107" sieves it wherever it's uncovered.
 
 EVIDENCE
 Two layers are in a known order if you drew both at the same spot.

@@ -535,3 +535,11 @@ test "the opening and \"help\" explain the lab" with scenarios {
     for line in lines { expect game.stdout.count("\n{line}\n") == 2 }
   })
 }
+
+test "the opening and \"help\" say that a job can name a layer" with scenarios {
+  with_game(() => {
+    line = `A job can name a layer: "sieve 107" sieves it wherever it's uncovered.`
+    game = run_command("--site 7", input: "help\n")
+    expect game.stdout.count("removes at C.\n{line}\n\nEVIDENCE\n") == 2
+  })
+}
