@@ -136,7 +136,7 @@ fn Referee.carry_out(edit self, order: Order) -> Text {
 const skipped = "The rest of the line was skipped."
 
 // Returns how each line of the answer has to begin, up to the picture or the prompt.
-fn Referee.follow_line(edit self, orders: [Order]) -> List<Text> {
+pub fn Referee.follow_line(edit self, orders: [Order]) -> List<Text> {
   var answers = List<Text>(), days_ended_by_jobs = List<Int>()
   for at, order in orders {
     if order == :next and @jobs < 90 and days_ended_by_jobs.any(day => @jobs == 3 * day) {
@@ -410,7 +410,7 @@ fn Referee.check_final_report(self, text: Str) {
 }
 
 // Follows a line, checks the game's answer to it, and returns what `follow_line` does.
-fn Referee.check_line(edit self, orders: [Order], text: Str) -> List<Text> {
+pub fn Referee.check_line(edit self, orders: [Order], text: Str) -> List<Text> {
   lines = text.lines()
   first_day = @today()
   starts = @follow_line(orders)

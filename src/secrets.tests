@@ -77,6 +77,13 @@ fn expect_no_leak(site: Site, orders: [Order]) {
     expect talk.answer(edit real, line) == talk.answer(edit twin, line)
   }
 
+  // Naming a layer doesn't tell whether it's buried, or was never there.
+  showing = Spot.all.filter_map(spot => site.stack(spot).get(game.top_level(spot))?.layer.number)
+  for number in site.years.keys() + [999] {
+    if showing.has(number) { continue }
+    expect talk.answer(edit real, "dsr {number}") == talk.answer(edit twin, "dsr {number}")
+  }
+
   expect talk.answer(edit real, "help, finish") == talk.answer(edit twin, "help, finish")
 }
 
