@@ -48,6 +48,8 @@ fn jobs_named(word: Str) -> List<Job>? {
 
 // A layer's number is written as three digits, from 100 to 999.
 fn layer_named(word: Str) -> Int? {
+  claim if result is some(number) { 100 <= number <= 999 }
+
   if word.size == 3 and word.parse_digits(10) is some(number) and number >= 100 { return number }
   none
 }

@@ -1,6 +1,6 @@
 // Carries out each line that the player types, and words the answer.
 import unicode
-import ./commands { Command, Mistake }
+import ./commands { Command, Job, Mistake }
 import ./dig {
   Dig, Refusal, Service, days, diggers, grant, has_all_that_is_due, has_result, lab_days,
   last_due_day,
@@ -164,6 +164,8 @@ fn date(edit dig: Dig, find_number: Int, service: Service) -> Text {
 
 fn lab_reports(edit dig: Dig) -> Text {
   claim has_all_that_is_due(dig)
+  claim dig.shifts_used == (old dig).shifts_used
+  claim every spot: Spot { dig.face(spot)?.layer == (old dig).face(spot)?.layer }
   claim result.is_empty() or result.ends_with(" Score: {score.total(dig.records)}.\n")
 
   var text = ""
@@ -174,6 +176,14 @@ fn lab_reports(edit dig: Dig) -> Text {
 fn carry_out(edit dig: Dig, command: Command) -> Text {
   // An order that's refused costs nothing, and nor does looking.
   claim if fails or command is :look | :finds | :notes | :help | :finish { identical(dig, old dig) }
+
+  // A job takes one digger, and uncovers nothing at any other spot.
+  claim if succeeds and command is :work(_, _) { dig.shifts_used == (old dig).shifts_used + 1 }
+  claim if command is :work(_, spot) {
+    every other: Spot {
+      other == spot or dig.face(other)?.layer == (old dig).face(other)?.layer
+    }
+  }
 
   match command {
     :work(:draw, spot) => draw(edit dig, spot)
@@ -235,8 +245,52 @@ spec fn jobs_ended_before(shifts: Int) -> Bool {
   }
 }
 
+spec fn no_job_was_done() -> Bool {
+  every carry_out(_, command) returned _ { command is not :work(_, _) }
+}
+
+spec fn shows(dig: Dig, spot: Spot, layer_number: Int) -> Bool {
+  dig.face(spot) is some(face) and face.layer.number == layer_number
+}
+
 // The steps that an order stands for just now. Only a job on a layer can have several.
 fn spell_out(dig: Dig, order: Command) -> List<Command> {
+  claim if order is not :work_on_layer(_, _) { succeeds and result == [order] }
+
+  // A number is refused only if its layer is uncovered nowhere, and stands for no other spots.
+  claim if order is :work_on_layer(_, number) {
+    succeeds == any spot: Spot { shows(dig, spot, number) }
+  }
+
+  claim if succeeds and order is :work_on_layer(job, number) {
+    every step in result {
+      step is :work(same, spot) and same == job and shows(dig, spot, number)
+    }
+  }
+
+  // They come from A to F, once each. A drawing takes the first, and another job takes them all.
+  claim if succeeds {
+    every later in 0..result.size {
+      every earlier in 0..later {
+        result[earlier] is :work(_, left)
+          and result[later] is :work(_, right)
+          and Int(left) < Int(right)
+      }
+    }
+  }
+
+  claim if succeeds and order is :work_on_layer(job, number) {
+    every spot: Spot {
+      if shows(dig, spot, number) {
+        if job == :draw {
+          result.size == 1 and result[0] is :work(_, first) and Int(first) <= Int(spot)
+        } else {
+          result.has(:work(job, spot))
+        }
+      }
+    }
+  }
+
   :work_on_layer(job, number) = order else return [order]
   var spots = Spot.all.filter(spot => dig.face(spot)?.layer.number == number)
   if spots.is_empty() { fail Refusal.not_uncovered(number) }
@@ -246,13 +300,48 @@ fn spell_out(dig: Dig, order: Command) -> List<Command> {
   spots.map(spot => Command.work(job, spot))
 }
 
+// If an order names a layer, this is its job, and that layer is on top at this spot.
+spec fn keeps_to(order: Command, dig: Dig, job: Job, spot: Spot) -> Bool {
+  if order is :work_on_layer(ordered, number) { job == ordered and shows(dig, spot, number) }
+}
+
 // A refusal that ends its line, and whether it left any of its own order's steps untried.
 data Halt { refusal: Refusal, has_steps_left: Bool = false }
 
 // Carries out one order, and adds to `text` the answer to each step and the results that it brings.
 fn obey(edit dig: Dig, order: Command, edit text: Text) {
+  // A job on a layer's number never draws, sieves or removes any other layer.
+  claim before Dig.draw(now, spot) { keeps_to(order, now, :draw, spot) }
+  claim before Dig.sieve(now, spot) { keeps_to(order, now, :sieve, spot) }
+  claim before Dig.remove(now, spot) { keeps_to(order, now, :remove, spot) }
+
+  // Nor does it pay for a date, or send anyone home.
+  claim if order is :work_on_layer(_, _) { Dig.date never called and Dig.end_day never called }
+
+  // If that layer is uncovered nowhere, it's refused on any day, and costs nothing.
+  claim if order is :work_on_layer(_, number)
+      and not any spot: Spot { shows(old dig, spot, number) } {
+    fails and identical(dig, old dig)
+  }
+
+  // Time only moves on, and each job that's done uses some.
+  claim dig.shifts_used >= (old dig).shifts_used and dig.money <= (old dig).money
+  claim jobs_ended_before(dig.shifts_used + 1)
+  claim if order == :next or dig.shifts_used == (old dig).shifts_used { no_job_was_done() }
+
+  claim if has_all_that_is_due(old dig) { has_all_that_is_due(dig) }
+
   steps = spell_out(dig, order) catch refusal { fail Halt { refusal } }
   for at, step in steps {
+    invariant dig.shifts_used >= (old dig).shifts_used and dig.money <= (old dig).money
+    invariant jobs_ended_before(dig.shifts_used + 1)
+    invariant if order == :next or dig.shifts_used == (old dig).shifts_used { no_job_was_done() }
+
+    // A job at one spot leaves the layer uncovered at those that are still to come.
+    invariant if order is :work_on_layer(_, number) {
+      every later in at..steps.size { steps[later] is :work(_, spot) and shows(dig, spot, number) }
+    }
+
     text += carry_out(edit dig, step) catch refusal {
       // Where the work was done before, the steps and orders that follow still make sense.
       if refusal is :already_drawn(_) | :already_sieved(_) | :already_dated(_) | :already_sent(_) {
@@ -283,6 +372,7 @@ pub fn answer(edit dig: Dig, line: Str) -> Answer {
 
   // Nothing follows a job or a dating that was refused, unless that work was already done.
   claim before carry_out(_, _) { only_repeats_were_refused() }
+  claim before carry_out(_, _) { not spell_out failed _ }
 
   // "next" never gives up a whole day that a job on this line has only just brought on.
   claim before Dig.end_day(now) {

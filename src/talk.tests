@@ -143,7 +143,7 @@ test "a layer that's gone, buried or unheard of is refused, even after the last 
   var dig = Dig(small_site()), text = ""
   _ = say(edit dig, "remove b c" + ", next".repeat(each(0, 30)))
   number = each(104, 103, 170)
-  expect obey(edit dig, :work_on_layer(each(commands.Job.all), number), edit text) fails Halt {
+  expect obey(edit dig, :work_on_layer(each(Job.all), number), edit text) fails Halt {
     refusal: :not_uncovered(number),
     has_steps_left: false,
   }
