@@ -52,3 +52,14 @@ awk 'BEGIN {
 [ "$(grep -c '^Find #2 is already at the lab' out)" = 399999 ]
 [ "$(grep -c '^The lab reports on #2' out)" = 1 ]
 grep -q '^Day 2 of 30. 3 diggers free, £200' out
+
+# A layer that's named again and again is sieved once at each spot, and a long run of removals stops
+# when it's gone.
+awk 'BEGIN {
+  printf "s"; for (i = 0; i < 200000; i++) printf " 106"; print ""
+  printf "r"; for (i = 0; i < 200000; i++) printf " 106"; print ""
+}' | "$PROGRAM" --site 7 > out
+[ "$(grep -c '^The top layer at [DEF] is already sieved' out)" = 599997 ]
+[ "$(grep -c '^Removed fire 106' out)" = 3 ]
+grep -q "^Layer 106 isn't uncovered anywhere" out
+grep -q '^Day 3 of 30. 3 diggers free' out
