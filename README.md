@@ -31,10 +31,16 @@ queue at the lab and take four days each. `rush 2` costs double, skips the queue
 The lab takes nothing that would be due after day 31, so each new day reminds you of what you can
 still send. If you finish early, the results that you've paid for come before the report.
 
+A job can name a layer by its number, which stands for the spots where that layer is uncovered when
+its turn comes. On the first morning at site 7, `remove 106` is `remove d e f`, and `draw 106` is
+`draw d`, since one drawing takes in all three. Numbers and letters mix, as in `r 107 c 106`. Joined
+jobs cross the layer one job at a time, so `dsr 106 c` is `d 106, s 106, r 106, dsr c`. A job on a
+layer that's uncovered nowhere is refused, which costs nothing and skips the rest of the line.
+
 Put a comma between orders. If you type a space instead, the line does nothing. Since `d` is both a
-spot and short for `draw`, a `d` between two spots counts as such a slip, as in `r a d b`. There's
-one limit, so that `draw a b c d e f` works: `r c d e` always means three spots, even if you meant
-`r c, d e`.
+spot and short for `draw`, a `d` between two spots or layers counts as such a slip, as in `r a d b`
+or `r 107 d 106`. There's one limit, so that `draw a b c d e f` works: `r c d e` always means three
+spots, even if you meant `r c, d e`.
 
 A day ends by itself with its third job, so the `next` in `dsr b, next` is refused. On a line of its
 own, `next` gives up the day that the prompt shows.
@@ -65,9 +71,15 @@ site.
   among refusals, the reminder and the list of finds.
 
 **Typing orders**
-- A refused job or dating, rushed or not, changes nothing, nor does a line that's rejected as a
-  mistake, and no line wins back time or money. That a typed line does the jobs that it names, and
-  no others, is only tested.
+- A refused job at a spot changes nothing, nor does a refused dating, rushed or not, or a line
+  that's rejected as a mistake. No line wins back time or money. That a typed line does the jobs
+  that it names, and no others, is only tested.
+- A job on a layer's number only does that job, and only at a spot where that layer is on top just
+  then. It never pays for a date, or sends diggers home. If the layer is uncovered nowhere, it's
+  refused on any day, and changes nothing.
+- The number stands for each spot where the layer is uncovered, once, from A to F, or the first
+  alone for `draw`. Reading the number, and that the work then says, costs and records just what it
+  does by letters, are only tested.
 - After a refused job or dating, the rest of the line spends no time or money, unless that work was
   already done, or that sample was already at the lab.
 - The words of two orders never pass as one order, unless they read `c d e` where they meet.
@@ -105,6 +117,8 @@ unless the finds at one spot pin its mosaic down to a century.
   order on a line, and with several. test/run.sh checks the printed ranges against the printed years
   on 100 sites, and that each sample is reported once. The pictures and the reading of orders,
   including which mistake is reported, have examples.
+- That a layer's number does what its letters do. src/layers.tests plays random games both ways, and
+  expects the same text and the same dig after each line.
 - That the dig gives nothing away. src/secrets.tests plays each game again on a twin site, with other
   years, other buried layers and other undated finds, and expects the same text up to the report.
   A sample counts as undated there until its result comes.
