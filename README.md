@@ -46,8 +46,9 @@ A day ends by itself with its third job, so the `next` in `dsr b, next` is refus
 own, `next` gives up the day that the prompt shows.
 
 ## What's proved
-The proofs cover calls that return. None says that the game never panics, or that it always finds a
-site.
+Two things aren't proved anywhere below: that the game never crashes or hangs, and that a line does
+just what you typed. So it's only tested that `date` isn't taken for `rush`, or one job, spot, layer
+or find for another.
 
 **Digging**
 - A mosaic shows on the first day.
@@ -64,22 +65,20 @@ site.
   else costs money.
 - A coin or a pot is dated at once. A queued sample is due four days after the later of today and
   the last queued one's day, and a rushed one tomorrow. No due day ever changes.
-- A sample's result goes into the records once. Until the last order has been taken, that's never
-  before its due day, and always before any order is carried out on that day. Every sample that was
-  paid for has its result in the records that the final report is made from.
+- A sample's result goes into the records once, on its due day, ahead of that day's orders. It only
+  comes sooner if you finish first. Every sample that you paid for counts in the final report.
 - That each result is printed once, in the right place and order, is only tested. So are the choice
   among refusals, the reminder and the list of finds.
 
 **Typing orders**
 - A refused job at a spot changes nothing, nor does a refused dating, rushed or not, or a line
-  that's rejected as a mistake. No line wins back time or money. That a typed line does the jobs
-  that it names, and no others, is only tested.
+  that's rejected as a mistake. No line wins back time or money.
 - A job on a layer's number only does that job, and only at a spot where that layer is on top just
   then. It never pays for a date, or sends diggers home. If the layer is uncovered nowhere, it's
   refused on any day, and changes nothing.
 - The number stands for each spot where the layer is uncovered, once, from A to F, or the first
-  alone for `draw`. Reading the number, and that the work then says, costs and records just what it
-  does by letters, are only tested.
+  alone for `draw`. That the work then says, costs and records just what it does by letters is only
+  tested.
 - After a refused job or dating, the rest of the line spends no time or money, unless that work was
   already done, or that sample was already at the lab.
 - The words of two orders never pass as one order, unless they read `c d e` where they meet.
@@ -88,22 +87,22 @@ site.
   other `next` is carried out is only tested.
 
 **The findings and the score**
-- The findings have each layer that was drawn or had a find dated, once, and no other.
-- Each of their date ranges follows from the records: it holds in every history that agrees with
+- There's one finding for each layer that you drew or dated a find from, and none for any other.
+- Each finding's date range follows from the records: it holds in every history that agrees with
   the drawings and the lab results. It also contains the true year.
 - No dated find is wasted: each range is as narrow as the finds that the drawings tie to it allow.
 - The score is the sum of the findings' points, by the rule in `help`. That's the number after
   "Score" in the notes, in the lab's answer and at the end of the final report. Where several
   results come together, that's proved of the last, and only tested of the others.
-- The table of what your records prove, in the notes and the final report, is made from one row for
-  each finding. The proof stops there: the words in a row and their layout are only tested.
+- The table of what your records prove, in the notes and the final report, has one row for each
+  finding. That the right years and points are printed, there or in the true history, is only
+  tested.
 
 **Keeping the truth back**
-- Only the final report asks the dig for the true site, and no order is taken after it.
-- Until then, the code that prints gets the records, the face of each top layer, the labels on the
-  bags and the samples' prices and due days, and the notes get the records alone. None of those has
-  a field for a true year or an undated find's dates, and a face shows no hidden find. That nothing
-  else slips out through them, or through a refusal, is only tested.
+- Only the final report looks up the dig's true history, and no order is taken after it.
+- The notes are made from your records alone, and a layer's surface shows no hidden find.
+- That nothing else gives away a buried layer, a true year or an undated find's age before the
+  report is only tested.
 
 ## What's checked as it runs
 As a site is invented, each layer is checked to be no older than those before it, and to hold only
