@@ -4,6 +4,7 @@ expect parse("d d") == [:work(:draw, :d)]
 expect parse("sieve c,date 2 #10, next") == [:work(:sieve, :c), :date(2), :date(10), :next]
 expect parse("RUSH 2 #10, date 3") == [:rush(2), :rush(10), :date(3)]
 expect parse(" , ") == []
+expect parse("l, report, ?, quit") == [:look, :notes, :help, :finish]
 
 test "letters give several jobs at each spot in turn" {
   expect parse("dsr b") == [:work(:draw, :b), :work(:sieve, :b), :work(:remove, :b)]

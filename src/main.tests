@@ -755,3 +755,19 @@ test "the last day can end in the middle of a job on a layer" with scenarios {
       ]
   })
 }
+
+test "\"n\" isn't an order, so its line costs no day" with scenarios {
+  with_game(() => {
+    unknown = "\"n\" isn't an order. Try \"help\". Nothing was done."
+    prompt = "Day 1 of 30. 3 diggers free, £300. Your orders?"
+    lines = answers_to(["n", "d a, N", "n 2", "dsr b, n", "report", "next"])
+    expect lines[..8] == [unknown, prompt, unknown, prompt, unknown, prompt, unknown, prompt]
+    expect lines[8..] == [
+      "Your records prove nothing.",
+      "Score so far: 0",
+      prompt,
+      "The diggers go home.",
+      "Day 2 of 30. 3 diggers free, £300. Your orders?",
+    ]
+  })
+}
