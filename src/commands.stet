@@ -94,6 +94,7 @@ pub proof fn a_lost_comma_is_noticed(words: [Str], gap: Size) {
 
 fn parse_order(order: Str, arguments: [Str]) -> List<Command> {
   claim succeeds == is_order(order, arguments)
+  claim if succeeds { result.has(:next) == (order == "next") }
 
   var commands = List<Command>()
   if plain_command(order) is some(command) {
@@ -122,9 +123,16 @@ fn parse_order(order: Str, arguments: [Str]) -> List<Command> {
   commands
 }
 
+// Whether one of a line's orders is the word "next", in capitals or not.
+pub spec fn says_next(line: Str) -> Bool {
+  any clause in line.lower_ascii().split(',') { clause.words().list() == ["next"] }
+}
+
 // A mistake anywhere fails the whole line, so that a mistyped "draw" isn't followed by its
 // "remove".
 pub fn parse(line: Str) -> List<Command> {
+  claim if succeeds and result.has(:next) { says_next(line) }
+
   var commands = List<Command>()
   lowered = line.lower_ascii()
   for clause in lowered.split(',') {

@@ -18,6 +18,9 @@ Options is cli.Cli { site as "--site NUMBER" }
 claim never uses Dig.truth except [report.final_report]
 claim before talk.answer(_, _) { report.final_report never called }
 
+// Until the dig ends, diggers are only sent home in answer to a line.
+claim never uses Dig.end_day except [talk.answer, talk.closing]
+
 // Results only come early once the last order has been taken, and the report counts them all.
 claim before talk.answer(dig, _) { talk.closing never called and has_all_that_is_due(dig) }
 

@@ -374,6 +374,9 @@ pub fn answer(edit dig: Dig, line: Str) -> Answer {
   claim before carry_out(_, _) { only_repeats_were_refused() }
   claim before carry_out(_, _) { not spell_out failed _ }
 
+  // Only the word "next" gives up a day's unused diggers.
+  claim before Dig.end_day(_) { commands.says_next(line) }
+
   // "next" never gives up a whole day that a job on this line has only just brought on.
   claim before Dig.end_day(now) {
     if now.free_diggers() == 3 and not now.is_over() { jobs_ended_before(now.shifts_used) }
