@@ -25,6 +25,7 @@
     finish, and counts in the final report.
 13. A job on a layer's number never draws, sieves or removes any other layer.
 14. It costs and records just what the same work by letters does.
+15. Only the word `next` gives up a day's unused diggers while the dig goes on.
 
 ## Other rules
 The game's `help` gives the orders, the kinds of evidence and the points.
@@ -60,7 +61,7 @@ The game's `help` gives the orders, the kinds of evidence and the points.
 - A line with a mistake in it does nothing, and the leftmost mistake is the one that's reported.
 - In a job's list, a `d` with a spot or a layer's number on each side is a mistake, unless it comes
   straight after `c` and straight before `e`. That goes by what's typed, and not by the spots that a
-  number stands for. As an order, `f` is an unknown word.
+  number stands for. As orders, `f` and `n` are unknown words.
 - A layer's number is exactly three digits, from 100 to 999. When its job's turn comes, it stands
   for the spots where that layer is uncovered, from A to F, or the first alone for `draw`.
 - Joined jobs cross a layer one job at a time: `dsr 106 c` is `d 106, s 106, r 106, dsr c`. The jobs

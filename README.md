@@ -83,6 +83,8 @@ or find for another.
   already done, or that sample was already at the lab.
 - The words of two orders never pass as one order, unless they read `c d e` where they meet.
   Splitting a line into words, and rejecting all of it for one mistake, are only tested.
+- Until the dig ends, a day's unused diggers are only given up by a line that has the word `next`
+  as one of its orders. No other word is read as `next`.
 - `next` never gives up a whole day that a job on the same line has only just brought on. That any
   other `next` is carried out is only tested.
 

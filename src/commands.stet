@@ -29,7 +29,7 @@ pub type Mistake =
   | takes_nothing(order: Text)
 
 table plain_command(word: Str) -> Command? {
-  "next" or "n"       => :next
+  "next"              => :next
   "look" or "l"       => :look
   "finds"             => :finds
   "notes" or "report" => :notes

@@ -108,7 +108,7 @@ test "the orders after \"finish\" aren't carried out" {
 test "nothing but work lets \"next\" follow the job that ended a day" {
   last_job = each("draw a", "sieve a", "remove a")
   between =
-    each("", "look", "finds", "notes", "help", "date 1 1", "rush 1", "draw c", "sieve b", "n")
+    each("", "look", "finds", "notes", "help", "date 1 1", "rush 1", "draw c", "sieve b", "next")
   var dig = Dig(small_site())
   _ = say(edit dig, "ds b")
   expect say(edit dig, "{last_job}, {between}, next").has("That day has already ended.")
