@@ -77,6 +77,12 @@ fn Referee.today(self) -> Int { @jobs / 3 + 1 }
 
 fn Referee.queued_day(self) -> Int { max(@today(), @lab_is_free_on) + 4 }
 
+// What the list of finds says of one that hasn't been paid for.
+fn Referee.price_tag(self, find: Find) -> Text {
+  if not is_sample(find) or @queued_day() <= 31 { return "£{price(find)} to date" }
+  if @today() <= 30 { "£{2 * price(find)} to rush" } else { "too late" }
+}
+
 // Returns how the answer to an order has to begin, and then the results that it brings.
 pub fn Referee.follow(edit self, order: Order) -> List<Text> {
   answer = @carry_out(order)
@@ -117,14 +123,17 @@ fn Referee.carry_out(edit self, order: Order) -> Text {
   } else if order is :sieve(_) {
     if @sieved.has(place) { return "The top layer at {spot.letter} is already sieved." }
     @sieved.push(place)
+
+    // The prices are those that hold once the job is done.
+    @jobs += 1
     var haul = List<Text>()
     for find in @site.stack(spot)[place.1].finds {
       @bagged.push((place, find))
-      haul.push("#{@bagged.size} {find.kind.name} (£{price(find)})")
+      haul.push("#{@bagged.size} {find.kind.name} ({@price_tag(find).trim_suffix(" to date")})")
     }
 
-    answer =
-      "Sieved {name} at {spot.letter}: {if haul.is_empty() { "nothing" } else { haul.join(", ") }}."
+    found = if haul.is_empty() { "nothing" } else { haul.join(", ") }
+    return "Sieved {name} at {spot.letter}: {found}."
   } else {
     @removed.push(place)
   }
@@ -252,7 +261,10 @@ fn Verdict.years(self) -> Text {
 fn Referee.score(self) -> Int { @verdicts().sum(verdict => verdict.points()) }
 
 fn Referee.status(self) -> Text {
-  if @jobs == 90 { return "The builders are back. You have £{@money}:" }
+  if @jobs == 90 {
+    return "The builders are back. You have £{@money}: \"date\" coins or pottery, then \"finish\"."
+  }
+
   free = (3 - @jobs % 3).with_noun("digger", "diggers")
   "Day {@today()} of 30. {free} free, £{@money}."
 }
@@ -327,12 +339,8 @@ fn Referee.check_finds(self, text: Str) {
       expect rows[at][2..] == [find.dating.name, "{find.dating.earliest} to {find.dating.latest}"]
     } else if @at_lab.get(at + 1) is some(due_day) {
       expect rows[at][2..] == [find.kind.name, "due on day {due_day}"]
-    } else if not is_sample(find) or @queued_day() <= 31 {
-      expect rows[at][2..] == [find.kind.name, "£{price(find)} to date"]
-    } else if @today() <= 30 {
-      expect rows[at][2..] == [find.kind.name, "£{2 * price(find)} to rush"]
     } else {
-      expect rows[at][2..] == [find.kind.name, "too late"]
+      expect rows[at][2..] == [find.kind.name, @price_tag(find)]
     }
   }
 }
