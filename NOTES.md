@@ -26,6 +26,8 @@
 13. A job on a layer's number never draws, sieves or removes any other layer.
 14. It costs and records just what the same work by letters does.
 15. Only the word `next` gives up a day's unused diggers while the dig goes on.
+16. Any price that I'm shown for a find is what I'd be charged if I ordered that dating at that very
+    point and had the money, and "too late" means that neither `date` nor `rush` is in time.
 
 ## Other rules
 The game's `help` gives the orders, the kinds of evidence and the points.
@@ -40,7 +42,8 @@ The game's `help` gives the orders, the kinds of evidence and the points.
   After day 30 it gets "Your 30 days are up."
 - There's one grant for the whole dig, to spend on any day.
 - Dating costs £5 for pottery, £10 for a coin, £40 for a hearth, and £50 for grain or bones.
-- Coins and pottery can still be dated after day 30, until `finish`.
+- Coins and pottery can still be dated after day 30, until `finish`. The prompt then offers just
+  those.
 - "Today" is the day at that point in the line, and day 31 begins when day 30 ends.
 - A sample is paid for when it's sent. With `date`, it's due four days after the later of today and
   the day that the previous such sample is due. A rushed one takes no place in that queue, any
@@ -52,6 +55,8 @@ The game's `help` gives the orders, the kinds of evidence and the points.
   itself. When the dig ends, those outstanding come before the report, by due day and then as sent.
 - The list of finds gives the due day of a sample at the lab. For an unsent one, whatever money is
   left, it gives the price of `date` while that's in time, else that of `rush`, else "too late".
+- A sieve's brackets agree with what that list would say straight after that one job, so on the new
+  day if the job ends one. Each sample is priced as if it were the next one sent.
 - When a line has brought on a new day, a reminder above the prompt lists each sample that `date` or
   `rush` would accept if it were sent next, if there are any. It ends with the day that `date` would
   give, or says that only `rush` is in time.

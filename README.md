@@ -30,6 +30,8 @@ Coins and pottery are dated at once, even after day 30. Hearths, grain and bones
 queue at the lab and take four days each. `rush 2` costs double, skips the queue and is due tomorrow.
 The lab takes nothing that would be due after day 31, so each new day reminds you of what you can
 still send. If you finish early, the results that you've paid for come before the report.
+A sieve shows what each find would cost if you sent it next, as in `#2 grain (£50)`. Late in the
+dig, or behind a long queue, that becomes `(£100 to rush)`, and after day 30 `(too late)`.
 
 A job can name a layer by its number, which stands for the spots where that layer is uncovered when
 its turn comes. On the first morning at site 7, `remove 106` is `remove d e f`, and `draw 106` is
@@ -118,6 +120,8 @@ unless the finds at one spot pin its mosaic down to a century.
   order on a line, and with several. test/run.sh checks the printed ranges against the printed years
   on 100 sites, and that each sample is reported once. The pictures and the reading of orders,
   including which mistake is reported, have examples.
+- That each price on the screen is the one that's charged. src/prices.tests reads them from random
+  games, and orders each dating in a copy of the dig.
 - That a layer's number does what its letters do. src/layers.tests plays random games both ways, and
   expects the same text and the same dig after each line.
 - That the dig gives nothing away. src/secrets.tests plays each game again on a twin site, with other

@@ -37,6 +37,9 @@ pub fn Service.price(self, kind: FindKind) -> Int { @price_factor * kind.price }
 // A sample that has been paid for. This says nothing of its result.
 pub data Sample { find_number: Int, service: Service, price: Int, due_day: Int }
 
+// The cheapest order that would date a find in time, and its price.
+pub type Offer = date(price: Int) | rush(price: Int) | too_late
+
 // What paying for a find gets.
 pub type Receipt = dated(LabResult) | sent(Sample)
 
@@ -430,6 +433,12 @@ pub fn Dig.next_due_day(self, service: Service) -> Int? {
   }
 
   if due_day <= last_due_day { due_day } else { none }
+}
+
+// What the lab would ask for a find of this kind if it were sent next, whatever money is left.
+pub fn Dig.offer(self, kind: FindKind) -> Offer {
+  if not kind.is_sample or @next_due_day(:standard) is not none { return :date(kind.price) }
+  if @next_due_day(:rush) is not none { :rush(Service.rush.price(kind)) } else { :too_late }
 }
 
 // Why the lab wouldn't take a find now.

@@ -140,15 +140,17 @@ test "once a job has ended day 30, \"next\" is told that the time is up" with sc
     lines = answers_to(["next" + ", next".repeat(28), "dsr b, next, date 2"])
     expect lines[..29].all(line => line == "The diggers go home.")
     expect lines[29] == "Day 30 of 30. 3 diggers free, £300. Your orders?"
-    expect lines[30..]
-      == fire_at_b_is_dug + [
-        "Your 30 days are up.",
-        "The rest of the line was skipped.",
-        "Find  From           What     Made AD",
-        "  #1  fire 107 at B  pottery  £5 to date",
-        "  #2  fire 107 at B  grain    too late",
-        "The builders are back. You have £300: \"date\" any last finds, then \"finish\".",
-      ]
+    expect lines[30..] == [
+      "Drew fire 107 at A, B.",
+      "Sieved fire 107 at B: #1 pottery (£5), #2 grain (£100 to rush).",
+      "Removed fire 107 at B. Under it is rubbish 108 *pottery*.",
+      "Your 30 days are up.",
+      "The rest of the line was skipped.",
+      "Find  From           What     Made AD",
+      "  #1  fire 107 at B  pottery  £5 to date",
+      "  #2  fire 107 at B  grain    too late",
+      "The builders are back. You have £300: \"date\" coins or pottery, then \"finish\".",
+    ]
   })
 }
 
@@ -388,13 +390,13 @@ test "the lab takes nothing that would be due after day 31" with scenarios {
         "  #4  pit 120 at E      pottery         £5 to date",
         "  #5  pit 120 at E      buried pony     1367 to 1447",
         "  #6  rubbish 108 at B  pottery         £5 to date",
-        "The builders are back. You have £150: \"date\" any last finds, then \"finish\".",
+        "The builders are back. You have £150: \"date\" coins or pottery, then \"finish\".",
         "The lab can't have #3 ready in time.",
-        "The builders are back. You have £150: \"date\" any last finds, then \"finish\".",
+        "The builders are back. You have £150: \"date\" coins or pottery, then \"finish\".",
         "The lab can't have #3 ready in time.",
-        "The builders are back. You have £150: \"date\" any last finds, then \"finish\".",
+        "The builders are back. You have £150: \"date\" coins or pottery, then \"finish\".",
         "#4, from pit 120: Tudor Green cup, AD 1380 to 1550. Score: 15.",
-        "The builders are back. You have £145: \"date\" any last finds, then \"finish\".",
+        "The builders are back. You have £145: \"date\" coins or pottery, then \"finish\".",
       ]
   })
 }
@@ -428,7 +430,7 @@ test "a job that ends day 30 makes a \"rush\" on its line too late" with scenari
           "  #1  fire 107 at B     pottery  £5 to date",
           "  #2  fire 107 at B     grain    too late",
           "  #3  rubbish 108 at B  pottery  £5 to date",
-          "The builders are back. You have £300: \"date\" any last finds, then \"finish\".",
+          "The builders are back. You have £300: \"date\" coins or pottery, then \"finish\".",
         ]
   })
 }
@@ -472,7 +474,7 @@ test "the reminder goes by the money that's left, and the list of finds doesn't"
           "Removed rubbish 114 at B, undrawn. Under it is floor 129.",
           "Removed floor 129 at B, undrawn. Under it is fire 103 *pottery*.",
           "Removed fire 103 at B, undrawn. Under it is floor 102 *hearth*.",
-          "Sieved floor 102 at B: #6 hearth (£40).",
+          "Sieved floor 102 at B: #6 hearth (£80 to rush).",
           "Samples to send: #6. Only \"rush\" is in time.",
           "Day 30 of 30. 2 diggers free, £95. Your orders?",
           "#6 hearth goes to the lab for £80. It's due on day 31.",
@@ -744,14 +746,14 @@ test "the last day can end in the middle of a job on a layer" with scenarios {
         "Removed fire 106 at E. Under it is pit 120 *pottery* *bones*.",
         "Your 30 days are up.",
         "You have no finds yet. Sieve a layer to look for some.",
-        "The builders are back. You have £300: \"date\" any last finds, then \"finish\".",
+        "The builders are back. You have £300: \"date\" coins or pottery, then \"finish\".",
         "Your 30 days are up.",
-        "The builders are back. You have £300: \"date\" any last finds, then \"finish\".",
+        "The builders are back. You have £300: \"date\" coins or pottery, then \"finish\".",
         "Your 30 days are up.",
         "The rest of the line was skipped.",
-        "The builders are back. You have £300: \"date\" any last finds, then \"finish\".",
+        "The builders are back. You have £300: \"date\" coins or pottery, then \"finish\".",
         "Layer 170 isn't uncovered anywhere.",
-        "The builders are back. You have £300: \"date\" any last finds, then \"finish\".",
+        "The builders are back. You have £300: \"date\" coins or pottery, then \"finish\".",
       ]
   })
 }

@@ -2,7 +2,7 @@
 import unicode
 import ./commands { Command, Job, Mistake }
 import ./dig {
-  Dig, Refusal, Service, days, diggers, grant, has_all_that_is_due, has_result, lab_days,
+  Dig, Offer, Refusal, Service, days, diggers, grant, has_all_that_is_due, has_result, lab_days,
   last_due_day,
 }
 import ./finds { FindKind }
@@ -35,7 +35,7 @@ fn named(layer: Layer) -> Text { "{layer.kind.name} {layer.number}" }
 
 fn status(dig: Dig) -> Text {
   if dig.is_over() {
-    "The builders are back. You have £{dig.money}: \"date\" any last finds, then \"finish\".\n"
+    "The builders are back. You have £{dig.money}: \"date\" coins or pottery, then \"finish\".\n"
   } else {
     free = dig.free_diggers().with_noun("digger", "diggers")
     "Day {dig.day()} of {days}. {free} free, £{dig.money}. Your orders?\n"
@@ -58,15 +58,19 @@ pub fn opening(dig: Dig) -> Text {
     """
 }
 
+fn price_tag(offer: Offer) -> Text {
+  match offer {
+    :date(price) => "£{price}"
+    :rush(price) => "£{price} to rush"
+    :too_late => "too late"
+  }
+}
+
 // What the list of finds says in place of a date.
 fn prospect(dig: Dig, find_number: Int, kind: FindKind) -> Text {
   if dig.at_lab(find_number) is some(sample) { return "due on day {sample.due_day}" }
-  if not kind.is_sample or dig.next_due_day(:standard) is not none {
-    return "£{kind.price} to date"
-  }
-
-  if dig.next_due_day(:rush) is not none { return "£{Service.rush.price(kind)} to rush" }
-  "too late"
+  offer = dig.offer(kind)
+  if offer is :date(_) { "{price_tag(offer)} to date" } else { price_tag(offer) }
 }
 
 fn find_list(dig: Dig) -> Text {
@@ -118,7 +122,7 @@ fn sieve(edit dig: Dig, spot: Spot) -> Text {
   found = List.filled_by(count, offset => {
     at = labels.size - count + offset
     kind = labels[at].kind
-    "#{at + 1} {kind.name} (£{kind.price})"
+    "#{at + 1} {kind.name} ({price_tag(dig.offer(kind))})"
   })
 
   haul = if count == 0 { "nothing" } else { found.join(", ") }

@@ -58,7 +58,7 @@ test "a refusal stops the line, unless the work was already done" {
 test "after the last day, a coin can still be dated, but not a sample" {
   var dig = Dig(small_site())
   expect say(edit dig, "sieve b, remove a, sieve a, draw a" + ", next".repeat(29)).last()
-    == "The builders are back. You have £300: \"date\" any last finds, then \"finish\"."
+    == "The builders are back. You have £300: \"date\" coins or pottery, then \"finish\"."
   expect say(edit dig, "remove b")[0] == "Your 30 days are up."
   expect say(edit dig, "date 1")[0] == "The lab can't have #1 ready in time."
   expect answer(edit dig, "date 2, finish").is_finished and dig.money == 290
