@@ -65,6 +65,9 @@ or find for another.
 - A bagged find can be paid for once, at its fixed price, if what's left of the £300 covers that.
   Only a sample can be rushed, for double, and a sample is taken only if it's due by day 31. Nothing
   else costs money.
+- The price that the game works out for an unpaid find is just what that dating costs, if you have
+  the money. It's the price of `rush` only if `date` is too late, and "too late" only if both are.
+  That a sieve and the list of finds print that price is only tested.
 - A coin or a pot is dated at once. A queued sample is due four days after the later of today and
   the last queued one's day, and a rushed one tomorrow. No due day ever changes.
 - A sample's result goes into the records once, on its due day, ahead of that day's orders. It only

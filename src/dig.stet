@@ -455,14 +455,18 @@ pub fn Dig.lab_refusal(self, find_number: Int, service: Service) -> Refusal? {
   if price > @money { :cannot_afford(price) } else { none }
 }
 
+spec fn Dig.is_unpaid(self, find_number: Int) -> Bool {
+  1 <= find_number <= @bags.size
+    and not @records.results.any(dated => dated.find_number == find_number)
+    and not @sent.any(sample => sample.find_number == find_number)
+}
+
 // Pays to date a find, which takes no digger. A sample goes to the lab. Any other find is dated at
 // once, even after the last day.
 pub fn Dig.date(edit self, find_number: Int, service: Service = :standard) -> Receipt {
   // Any bagged find can be paid for once, by a player who has the price, unless it's too late.
   claim succeeds
-    == (1 <= find_number <= @bags.size
-      and not (old @records.results).any(dated => dated.find_number == find_number)
-      and not (old @sent).any(sample => sample.find_number == find_number)
+    == ((old self).is_unpaid(find_number)
       and (if @bags[find_number - 1].find.kind.is_sample {
         promised_day(old self, service) <= 31
       } else {
@@ -470,6 +474,17 @@ pub fn Dig.date(edit self, find_number: Int, service: Service = :standard) -> Re
       })
       and service.price(@bags[find_number - 1].find.kind) <= old @money)
   claim if fails { identical(self, old self) }
+
+  // A player who has the price that's on offer is charged just that, and "too late" is true.
+  claim if (old self).is_unpaid(find_number) {
+    match ((old self).offer(@bags[find_number - 1].find.kind), service) {
+      (:date(price), :standard) | (:rush(price), :rush) => if price <= old @money {
+        succeeds and @money == old @money - price
+      }
+      (:rush(_), :standard) | (:too_late, _) => fails Refusal.too_late(_)
+      (:date(_), :rush) => true
+    }
+  }
 
   // What's paid for goes into the records or to the lab, and nothing else does.
   claim if succeeds {
