@@ -1,5 +1,5 @@
 // These tests run the real main on a simulated machine.
-import server/scenarios { run_command }
+import server/scenarios { becomes_true, run_command, start_command }
 
 fn with_game(scene: fn()) { scenarios.run(main, autostart: false, scene) }
 
@@ -30,6 +30,35 @@ test "a new site can be dug again by its number" with scenarios {
     game = run_command("")
     (_, some(number)) = game.stdout.trim_suffix(".\n").cut_last(' ') else panic("no number")
     expect run_command("--site {number}") == game
+  })
+}
+
+test "a new site can be found again after Ctrl-C" with scenarios {
+  with_game(() => {
+    game = start_command("")
+    game.type_text("draw a\n")
+    expect becomes_true(1s, () => game.stdout().contains("2 diggers free"))
+    game.signal(:int)
+    expect game.wait_for_exit(1s) is not none
+
+    seen = game.stdout()
+    number = seen.cut_text("To dig here again, use --site ").1?.cut('.').0
+    expect number is some(site)
+      and run_command("--site {site}", input: "draw a\n").stdout.starts_with(seen)
+  })
+}
+
+test "the site's number comes before the first trench and after the report, and nowhere else"
+    with scenarios {
+  with_game(() => {
+    site = each(12, 0, -5, Int.min_value())
+    line = "To dig here again, use --site {site}."
+    text = run_command("--site {site}", input: "help\nlook\nfinish\n").stdout
+    expect text.count(line) == 2 and text.ends_with("\n{line}\n")
+
+    (instructions, some(rest)) = text.cut_text("\n\n{line}\n\n") else panic("it isn't set apart")
+    expect instructions.ends_with("counts 3 times.") and not instructions.contains("[A]")
+    expect rest.cut_text("\n\n").0.contains("[A]") and not rest.starts_with("\n")
   })
 }
 
