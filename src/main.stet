@@ -28,6 +28,12 @@ claim before report.final_report(dig) {
   every sample in dig.sent { has_result(dig.records, sample) }
 }
 
+// However a game ends, the player was told its site's number before any order was read.
+claim before io.Reader.read_line(_, _) {
+  last past.invent(number) returned _
+    and any io.write_stdout(text) returned _ { text.contains("--site {number}.") }
+}
+
 fn play(site_number: Int) {
   var dig = Dig(past.invent(site_number)), input = io.stdin()
   io.write_stdout(talk.opening(dig))
