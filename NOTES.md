@@ -28,6 +28,7 @@
 15. Only the word `next` gives up a day's unused diggers while the dig goes on.
 16. Any price that I'm shown for a find is what I'd be charged if I ordered that dating at that very
     point and had the money, and "too late" means that neither `date` nor `rush` is in time.
+17. Every game tells me its site's number before it asks for my first order.
 
 ## Other rules
 The game's `help` gives the orders, the kinds of evidence and the points.
@@ -76,6 +77,8 @@ The game's `help` gives the orders, the kinds of evidence and the points.
 - A refused order skips the rest of its line, unless it was refused because that work was already
   done, that sample was already at the lab, or that day had already ended.
 - The end of the input ends the dig, as `finish` does. A game isn't saved.
+- "To dig here again, use --site 7." stands between the instructions and the first trench, with a
+  blank line on each side, and follows the final report. `help` and `look` don't repeat it.
 - Layer numbers are shuffled, and the notes are sorted by what's proved, so neither gives away the
   true order. Layers with the same range are listed by how many were drawn under them, and then as
   they were recorded, drawn ones first.

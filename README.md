@@ -12,7 +12,8 @@ sets that beside the true history.
     tmp/main             # a new site
     tmp/main --site 7    # the same site each time
 
-The game begins with its instructions, and `help` repeats them. On site 7, try these lines:
+The game begins with its instructions, and `help` repeats them. It also gives the site's number, so
+that you can start there afresh if you're interrupted. On site 7, try these lines:
 
     draw b, sieve b, remove b
     date 2
@@ -53,6 +54,8 @@ just what you typed. So it's only tested that `date` isn't taken for `rush`, or 
 or find for another.
 
 **Digging**
+- The site's number is printed before any order is read. Its place in the opening, and that it brings
+  back the same game, are only tested.
 - A mosaic shows on the first day.
 - Removing takes the one layer that nothing covers at that spot, and records nothing.
 - Only a layer that's uncovered and still in the ground can be drawn or give up its finds. Drawing

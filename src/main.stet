@@ -36,7 +36,7 @@ claim before io.Reader.read_line(_, _) {
 
 fn play(site_number: Int) {
   var dig = Dig(past.invent(site_number)), input = io.stdin()
-  io.write_stdout(talk.opening(dig))
+  io.write_stdout(talk.opening(dig, site_number))
 
   // The end of the input ends the dig, as "finish" does.
   while input.read_line() is some(line) {
@@ -48,7 +48,7 @@ fn play(site_number: Int) {
   }
 
   io.write_stdout(talk.closing(edit dig))
-  io.write_stdout("\n{report.final_report(dig)}To dig here again, use --site {site_number}.\n")
+  io.write_stdout("\n{report.final_report(dig)}{talk.how_to_return(site_number)}")
 }
 
 fn main() -> u8 {

@@ -71,7 +71,7 @@ fn expect_no_leak(site: Site, orders: [Order]) {
 
   var real = Dig(site), twin = Dig(twin_of(game))
   expect real.truth().site.years != twin.truth().site.years
-  expect talk.opening(real) == talk.opening(twin)
+  expect talk.opening(real, 7) == talk.opening(twin, 7)
   for order in orders {
     line = "{line_for(order)}, look, finds, notes"
     expect talk.answer(edit real, line) == talk.answer(edit twin, line)

@@ -42,7 +42,9 @@ fn status(dig: Dig) -> Text {
   }
 }
 
-pub fn opening(dig: Dig) -> Text {
+pub fn how_to_return(site_number: Int) -> Text { "To dig here again, use --site {site_number}.\n" }
+
+pub fn opening(dig: Dig, site_number: Int) -> Text {
   claim Dig.truth never called
 
   """
@@ -53,6 +55,7 @@ pub fn opening(dig: Dig) -> Text {
     history that your records can prove will count.
 
     {help()}
+    {how_to_return(site_number)}
     {picture.trench(dig)}
     {status(dig)}
     """

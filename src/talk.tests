@@ -65,7 +65,7 @@ test "after the last day, a coin can still be dated, but not a sample" {
 }
 
 test "the opening fits a terminal" {
-  expect opening(Dig(small_site())).lines().all(line => line.char_count() <= 80)
+  expect opening(Dig(small_site()), Int.min_value()).lines().all(line => line.char_count() <= 80)
 }
 
 test "any orders can be given, and a report written" (seed: Int, orders: List<Command>) {
