@@ -1,9 +1,7 @@
 # Notes
 
 ## Open questions about the spec
-- Should `r 107 d 106` be accepted? Numbers and letters may be mixed "in any order", but that line
-  is also `r 107, d 106` without its comma, and would destroy the layer that I meant to draw. Rule 9
-  wins for now, so it's rejected as `r a d b` is. To work on spot D there, write `r 107, r d 106`.
+None.
 
 ## Rules that must always hold
 1. I can't remove a layer while another covers it at that spot.
@@ -67,7 +65,8 @@ The game's `help` gives the orders, the kinds of evidence and the points.
 - A line with a mistake in it does nothing, and the leftmost mistake is the one that's reported.
 - In a job's list, a `d` with a spot or a layer's number on each side is a mistake, unless it comes
   straight after `c` and straight before `e`. That goes by what's typed, and not by the spots that a
-  number stands for. As orders, `f` and `n` are unknown words.
+  number stands for. So `r 107 d 106` is a mistake, and `r c d e` is three spots.
+- As orders, `f` and `n` are unknown words.
 - A layer's number is exactly three digits, from 100 to 999. When its job's turn comes, it stands
   for the spots where that layer is uncovered, from A to F, or the first alone for `draw`.
 - Joined jobs cross a layer one job at a time: `dsr 106 c` is `d 106, s 106, r 106, dsr c`. The jobs
@@ -76,7 +75,8 @@ The game's `help` gives the orders, the kinds of evidence and the points.
   day 30, and whether the layer is buried, gone or was never there.
 - A refused order skips the rest of its line, unless it was refused because that work was already
   done, that sample was already at the lab, or that day had already ended.
-- The end of the input ends the dig, as `finish` does. A game isn't saved.
+- The end of the input ends the dig, as `finish` does. A last line with no ending is carried out
+  first. A game isn't saved.
 - "To dig here again, use --site 7." stands between the instructions and the first trench, with a
   blank line on each side, and follows the final report. `help` and `look` don't repeat it.
 - Layer numbers are shuffled, and the notes are sorted by what's proved, so neither gives away the

@@ -908,3 +908,27 @@ test "a sieve shows the price of \"rush\" even when the money is gone" with scen
     ]
   })
 }
+
+test "\"r 107 d 106\" has to be split, and a last line with no ending is carried out"
+    with scenarios {
+  with_game(() => {
+    lines = ["r 107 d 106", "r 107, r d 106", "next", "s b"]
+    expect answers_to(lines) == [
+      "\"d\" there could be spot D or \"draw\". Split the order with a comma. Nothing was done.",
+      "Day 1 of 30. 3 diggers free, £300. Your orders?",
+      "Removed fire 107 at A, undrawn. Under it is rubbish 108 *pottery*.",
+      "Removed fire 107 at B, undrawn. Under it is rubbish 108 *pottery*.",
+      "Removed fire 106 at D, undrawn. Under it is floor 128 *pottery*.",
+      "Removed fire 106 at E, undrawn. Under it is pit 120 *pottery* *bones*.",
+      "Removed fire 106 at F, undrawn. Under it is rubbish 112.",
+      "Day 2 of 30. 1 digger free, £300. Your orders?",
+      "The diggers go home.",
+      "Day 3 of 30. 3 diggers free, £300. Your orders?",
+      "Sieved rubbish 108 at B: #1 pottery (£5).",
+      "Day 3 of 30. 2 diggers free, £300. Your orders?",
+    ]
+
+    typed = lines.join("\n")
+    expect run_command("--site 7", input: typed) == run_command("--site 7", input: "{typed}\n")
+  })
+}
