@@ -54,8 +54,8 @@ just what you typed. So it's only tested that `date` isn't taken for `rush`, or 
 or find for another.
 
 **Digging**
-- The site's number is printed before any order is read. Its place in the opening, and that it brings
-  back the same game, are only tested.
+- The site's number is printed before any order is read. Its place in the opening, and that it
+  brings back the same game, are only tested.
 - A mosaic shows on the first day.
 - Removing takes the one layer that nothing covers at that spot, and records nothing.
 - Only a layer that's uncovered and still in the ground can be drawn or give up its finds. Drawing
@@ -68,8 +68,8 @@ or find for another.
 - A bagged find can be paid for once, at its fixed price, if what's left of the £300 covers that.
   Only a sample can be rushed, for double, and a sample is taken only if it's due by day 31. Nothing
   else costs money.
-- The price that the game works out for an unpaid find is just what that dating costs, if you have
-  the money. It's the price of `rush` only if `date` is too late, and "too late" only if both are.
+- The price that the game works out for an unpaid find is just what the lab charges, or asks for if
+  you lack it. It's the price of `rush` only if `date` is too late, and "too late" only if both are.
   That a sieve and the list of finds print that price is only tested.
 - A coin or a pot is dated at once. A queued sample is due four days after the later of today and
   the last queued one's day, and a rushed one tomorrow. No due day ever changes.
@@ -92,7 +92,7 @@ or find for another.
 - The words of two orders never pass as one order, unless they read `c d e` where they meet.
   Splitting a line into words, and rejecting all of it for one mistake, are only tested.
 - Until the dig ends, a day's unused diggers are only given up by a line that has the word `next`
-  as one of its orders. No other word is read as `next`.
+  as one of its orders.
 - `next` never gives up a whole day that a job on the same line has only just brought on. That any
   other `next` is carried out is only tested.
 

@@ -475,11 +475,13 @@ pub fn Dig.date(edit self, find_number: Int, service: Service = :standard) -> Re
       and service.price(@bags[find_number - 1].find.kind) <= old @money)
   claim if fails { identical(self, old self) }
 
-  // A player who has the price that's on offer is charged just that, and "too late" is true.
+  // The lab wants just the price that's on offer, and "too late" is true.
   claim if (old self).is_unpaid(find_number) {
     match ((old self).offer(@bags[find_number - 1].find.kind), service) {
       (:date(price), :standard) | (:rush(price), :rush) => if price <= old @money {
         succeeds and @money == old @money - price
+      } else {
+        fails Refusal.cannot_afford(wanted) and wanted == price
       }
       (:rush(_), :standard) | (:too_late, _) => fails Refusal.too_late(_)
       (:date(_), :rush) => true
