@@ -1,11 +1,11 @@
 // These tests run the real main on a simulated machine.
 import server/scenarios { becomes_true, run_command, start_command }
 
-fn with_game(scene: fn()) { scenarios.run(main, autostart: false, scene) }
+pub fn with_game(scene: fn()) { scenarios.run(main, autostart: false, scene) }
 
-// What site 7 answers to some lines, without the opening, the pictures or the final report.
-fn answers_to(lines: [Str]) -> List<Text> {
-  game = run_command("--site 7", input: "{lines.join("\n")}\n")
+// What a site answers to some lines, without the opening, the pictures or the final report.
+fn answers_to(lines: [Str], site: Int = 7) -> List<Text> {
+  game = run_command("--site {site}", input: "{lines.join("\n")}\n")
   expect game.exit_code == 0 and game.stderr == ""
   (_, some(rest)) = game.stdout.cut_text("Your orders?\n") else panic("there's no prompt")
   (answers, some(_)) = rest.cut_text("\nTHE FINAL REPORT") else panic("there's no report")
@@ -63,7 +63,10 @@ test "the site's number comes before the first trench and after the report, and 
 }
 
 test "a site has to be a number" with scenarios {
-  with_game(() => { expect run_command("--site rome").exit_code == 2 })
+  with_game(() => {
+    game = run_command("--site rome")
+    expect game.exit_code == 2 and game.stdout == "" and game.stderr.contains("--site")
+  })
 }
 
 test "control characters aren't echoed" with scenarios {
@@ -930,5 +933,95 @@ test "\"r 107 d 106\" has to be split, and a last line with no ending is carried
 
     typed = lines.join("\n")
     expect run_command("--site 7", input: typed) == run_command("--site 7", input: "{typed}\n")
+  })
+}
+
+test "a spot may be bare bedrock from the first day, and any job there is refused" with scenarios {
+  with_game(() => {
+    expect answers_to(["d a, r b", "s a", "r a", "d b, r a b"], site: 50176) == [
+      "There's only bedrock at A.",
+      "The rest of the line was skipped.",
+      "Day 1 of 30. 3 diggers free, £300. Your orders?",
+      "There's only bedrock at A.",
+      "Day 1 of 30. 3 diggers free, £300. Your orders?",
+      "There's only bedrock at A.",
+      "Day 1 of 30. 3 diggers free, £300. Your orders?",
+      "Drew fire 120 at B.",
+      "There's only bedrock at A.",
+      "The rest of the line was skipped.",
+      "Day 1 of 30. 2 diggers free, £300. Your orders?",
+    ]
+    expect run_command("--site 50176", input: "d b\nlook\n").stdout
+      .contains("\n   bedrock     fire 120     fire 104     fire 104     fire 104    mosaic 114\n")
+  })
+}
+
+test "each kind of mistake is explained" with scenarios {
+  with_game(() => {
+    (line, explanation) = each(
+      ("look a", `Nothing goes after "look".`),
+      ("sieve", `Say where, as in "sieve a".`),
+      ("date", `Say which find, as in "date 1".`),
+      ("date x", `"x" isn't the number of a find.`),
+      ("rd b", `"rd" isn't an order. Try "help".`),
+      ("rr b", `"rr" isn't an order. Try "help".`),
+      ("\u{1b}[2J", "\"\u{fffd}[2j\" isn't an order. Try \"help\"."),
+    )
+    expect answers_to([line])
+      == ["{explanation} Nothing was done.", "Day 1 of 30. 3 diggers free, £300. Your orders?"]
+  })
+}
+
+test "blank lines, spare commas, capitals, tabs and CR LF aren't mistakes" with scenarios {
+  with_game(() => {
+    expect answers_to(["", " , ,", "Draw\tB\r", "  S   b ,, date #1 \r"]) == [
+      "Day 1 of 30. 3 diggers free, £300. Your orders?",
+      "Day 1 of 30. 3 diggers free, £300. Your orders?",
+      "Drew fire 107 at A, B.",
+      "Day 1 of 30. 2 diggers free, £300. Your orders?",
+      "Sieved fire 107 at B: #1 pottery (£5), #2 grain (£50).",
+      "#1, from fire 107: Stamford pitcher, AD 850 to 1150. Score: 1.",
+      "Day 1 of 30. 1 digger free, £295. Your orders?",
+    ]
+  })
+}
+
+test "\"?\" is short for \"help\"" with scenarios {
+  with_game(() => {
+    lines = answers_to(["?"], site: -5)
+    expect lines[0] == "ORDERS" and lines == answers_to(["help"], site: -5)
+  })
+}
+
+test "\"finish\" in the middle of a line ends the dig there" with scenarios {
+  with_game(() => {
+    expect answers_to(["d a b c, finish, r a", "r b"], site: -5) == [
+      "Drew rubbish 108 at A.",
+      "Drew fire 120 at B, C, E.",
+      "The top layer at C is already drawn.",
+    ]
+  })
+}
+
+test "\"quit\" ends the dig as \"finish\" does" with scenarios {
+  with_game(() => {
+    expect answers_to(["ds b, date 2, quit, date 1", "r b"]) == [
+      "Drew fire 107 at A, B.",
+      "Sieved fire 107 at B: #1 pottery (£5), #2 grain (£50).",
+      "#2 grain goes to the lab for £50. It's due on day 5.",
+      "The lab reports on #2, from fire 107: charred barley, AD 955 to 1045. Score: 7.",
+    ]
+  })
+}
+
+test "a refusal skips a \"finish\" later on its line" with scenarios {
+  with_game(() => {
+    expect answers_to(["date 1, finish", "d a"]) == [
+      "There's no find #1.",
+      "The rest of the line was skipped.",
+      "Day 1 of 30. 3 diggers free, £300. Your orders?",
+      "Drew fire 107 at A, B.",
+      "Day 1 of 30. 2 diggers free, £300. Your orders?",
+    ]
   })
 }
