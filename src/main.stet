@@ -3,6 +3,7 @@ import cli
 import io
 import printf
 import ./dig { Dig, has_all_that_is_due, has_result }
+import ./help
 import ./past
 import ./report
 import ./talk
@@ -36,7 +37,7 @@ claim before io.Reader.read_line(_, _) {
 
 fn play(site_number: Int) {
   var dig = Dig(past.invent(site_number)), input = io.stdin()
-  io.write_stdout(talk.opening(dig, site_number))
+  io.write_stdout(help.opening(dig, site_number))
 
   // The end of the input ends the dig, as "finish" does.
   while input.read_line() is some(line) {
@@ -48,7 +49,7 @@ fn play(site_number: Int) {
   }
 
   io.write_stdout(talk.closing(edit dig))
-  io.write_stdout("\n{report.final_report(dig)}{talk.how_to_return(site_number)}")
+  io.write_stdout("\n{report.final_report(dig)}{help.how_to_return(site_number)}")
 }
 
 fn main() -> u8 {

@@ -2,6 +2,7 @@
 // got a result for. Until the final report, the two mustn't be told apart.
 import ./dig { Dig }
 import ./finds { Dating, Find }
+import ./help
 import ./past
 import ./referee { Order, Place, Referee, line_for, random_orders }
 import ./site { Event, Layer, Patch, Site, Spot, Years }
@@ -71,7 +72,7 @@ fn expect_no_leak(site: Site, orders: [Order]) {
 
   var real = Dig(site), twin = Dig(twin_of(game))
   expect real.truth().site.years != twin.truth().site.years
-  expect talk.opening(real, 7) == talk.opening(twin, 7)
+  expect help.opening(real, 7) == help.opening(twin, 7)
   for order in orders {
     line = "{line_for(order)}, look, finds, notes"
     expect talk.answer(edit real, line) == talk.answer(edit twin, line)

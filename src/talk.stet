@@ -1,116 +1,13 @@
 // Carries out each line that the player types, and words the answer.
-import unicode
-import ./commands { Command, Job, Mistake }
-import ./dig {
-  Dig, Offer, Refusal, Service, days, diggers, grant, has_all_that_is_due, has_result, lab_days,
-  last_due_day,
-}
-import ./finds { FindKind }
+import ./commands { Command, Job }
+import ./dig { Dig, Refusal, Service, diggers, has_all_that_is_due, has_result }
+import ./help
+import ./lab_wording { announce, find_list, price_tag, reminder }
 import ./picture
-import ./records { LabResult }
 import ./report
 import ./score
-import ./site { Layer, Spot }
-
-const orders_and_evidence: Str = embed "help.txt"
-
-fn help() -> Text {
-  tiers = score.date_points.map(((width, points)) => "{points} within {width}").join(", ")
-  """
-    {orders_and_evidence}
-    THE LAB
-    Coins and pottery are dated at once. Hearths, grain and bones are samples: the
-    lab dates them one at a time, in {lab_days} days each. It takes none that would be due
-    after day {last_due_day}, when the builders are back, so don't leave them all to the end.
-
-    SCORE
-    A layer earns {score.drawing_points} for being drawn, and more for a range with two ends:
-    {tiers} years.
-    The mosaic, once it's drawn, counts {score.mosaic_factor} times.
-
-    """
-}
-
-fn named(layer: Layer) -> Text { "{layer.kind.name} {layer.number}" }
-
-fn status(dig: Dig) -> Text {
-  if dig.is_over() {
-    "The builders are back. You have £{dig.money}: \"date\" coins or pottery, then \"finish\".\n"
-  } else {
-    free = dig.free_diggers().with_noun("digger", "diggers")
-    "Day {dig.day()} of {days}. {free} free, £{dig.money}. Your orders?\n"
-  }
-}
-
-pub fn how_to_return(site_number: Int) -> Text { "To dig here again, use --site {site_number}.\n" }
-
-pub fn opening(dig: Dig, site_number: Int) -> Text {
-  claim Dig.truth never called
-
-  """
-    DIG BEFORE THE BUILDERS
-
-    The builders' machine has struck a mosaic. You have {days} days, {diggers} diggers and £{grant}
-    before the concrete is poured. Digging destroys what it digs, and only the
-    history that your records can prove will count.
-
-    {help()}
-    {how_to_return(site_number)}
-    {picture.trench(dig)}
-    {status(dig)}
-    """
-}
-
-fn price_tag(offer: Offer) -> Text {
-  match offer {
-    :date(price) => "£{price}"
-    :rush(price) => "£{price} to rush"
-    :too_late => "too late"
-  }
-}
-
-// What the list of finds says in place of a date.
-fn prospect(dig: Dig, find_number: Int, kind: FindKind) -> Text {
-  if dig.at_lab(find_number) is some(sample) { return "due on day {sample.due_day}" }
-  offer = dig.offer(kind)
-  if offer is :date(_) { "{price_tag(offer)} to date" } else { price_tag(offer) }
-}
-
-fn find_list(dig: Dig) -> Text {
-  labels = dig.labels()
-  if labels.is_empty() {
-    return "You have no finds yet. Sieve a layer to look for some.\n"
-  }
-
-  var rows: List<List<Text>> = [["Find", "From", "What", "Made AD"]]
-  for at, label in labels {
-    (what, made) = match dig.records.result_for(at + 1) {
-      some(dated) => (dated.dating.name, "{dated.dating.earliest} to {dated.dating.latest}")
-      none => (Text(label.kind.name), prospect(dig, at + 1, label.kind))
-    }
-
-    rows.push(["#{at + 1}", "{named(label.layer)} at {label.spot.letter}", what, made])
-  }
-
-  unicode.format_table(rows, [:right])
-}
-
-// Lists the samples that the lab would take now, if there are any.
-fn reminder(dig: Dig) -> Text {
-  var numbers = List<Text>()
-  for at, label in dig.labels() {
-    is_accepted = Service.all.any(service => dig.lab_refusal(at + 1, service) is none)
-    if label.kind.is_sample and is_accepted { numbers.push("#{at + 1}") }
-  }
-
-  if numbers.is_empty() { return "" }
-  outlook = match dig.next_due_day(:standard) {
-    some(day) => "The next would be due on day {day}."
-    none => "Only \"rush\" is in time."
-  }
-
-  "Samples to send: {numbers.join(", ")}. {outlook}\n"
-}
+import ./site { Spot }
+import ./wording { explain_mistake, explain_refusal, named, status }
 
 fn draw(edit dig: Dig, spot: Spot) -> Text {
   spots = dig.draw(spot)
@@ -143,16 +40,6 @@ fn remove(edit dig: Dig, spot: Spot) -> Text {
 
   warning = if was_drawn { "" } else { ", undrawn" }
   "Removed {named(layer)} at {spot.letter}{warning}. Under it is {below}.\n"
-}
-
-// Words the result that has just gone into the records.
-fn announce(dig: Dig, dated: LabResult) -> Text {
-  claim result.ends_with(" Score: {score.total(dig.records)}.\n")
-
-  layer = dig.labels()[dated.find_number - 1].layer
-  made = "AD {dated.dating.earliest} to {dated.dating.latest}"
-  points = score.total(dig.records)
-  "#{dated.find_number}, from {named(layer)}: {dated.dating.name}, {made}. Score: {points}.\n"
 }
 
 fn date(edit dig: Dig, find_number: Int, service: Service) -> Text {
@@ -206,36 +93,8 @@ fn carry_out(edit dig: Dig, command: Command) -> Text {
     :look => picture.trench(dig)
     :finds => find_list(dig)
     :notes => report.notes(dig.records)
-    :help => help()
+    :help => help.instructions()
     :finish => ""
-  }
-}
-
-fn explain_refusal(refusal: Refusal) -> Text {
-  match refusal {
-    :time_is_up => "Your {days} days are up."
-    :bedrock(spot) => "There's only bedrock at {spot.letter}."
-    :not_uncovered(number) => "Layer {number} isn't uncovered anywhere."
-    :already_drawn(spot) => "The top layer at {spot.letter} is already drawn."
-    :already_sieved(spot) => "The top layer at {spot.letter} is already sieved."
-    :no_such_find(number) => "There's no find #{number}."
-    :already_dated(number) => "Find #{number} is already dated."
-    :already_sent(number) => "Find #{number} is already at the lab."
-    :not_a_sample => "Only a sample can be rushed."
-    :too_late(number) => "The lab can't have #{number} ready in time."
-    :cannot_afford(price) => "The lab wants £{price}, and you don't have it."
-  }
-}
-
-fn explain_mistake(mistake: Mistake) -> Text {
-  match mistake {
-    :unknown_order(word) => "\"{word}\" isn't an order. Try \"help\"."
-    :needs_spot(order) => "Say where, as in \"{order} a\"."
-    :not_a_spot(word) => "\"{word}\" isn't a spot. They're A to F, and a comma goes between orders."
-    :spot_or_draw => "\"d\" there could be spot D or \"draw\". Split the order with a comma."
-    :needs_find(order) => "Say which find, as in \"{order} 1\"."
-    :not_a_number(word) => "\"{word}\" isn't the number of a find."
-    :takes_nothing(order) => "Nothing goes after \"{order}\"."
   }
 }
 

@@ -64,10 +64,6 @@ test "after the last day, a coin can still be dated, but not a sample" {
   expect answer(edit dig, "date 2, finish").is_finished and dig.money == 290
 }
 
-test "the opening fits a terminal" {
-  expect opening(Dig(small_site()), Int.min_value()).lines().all(line => line.char_count() <= 80)
-}
-
 test "any orders can be given, and a report written" (seed: Int, orders: List<Command>) {
   var dig = Dig(past.invent(seed))
   for order in orders {

@@ -1,0 +1,43 @@
+// Words the prompt, and what's wrong with an order.
+import ./commands { Mistake }
+import ./dig { Dig, Refusal, days }
+import ./site { Layer }
+
+pub fn named(layer: Layer) -> Text { "{layer.kind.name} {layer.number}" }
+
+pub fn status(dig: Dig) -> Text {
+  if dig.is_over() {
+    "The builders are back. You have £{dig.money}: \"date\" coins or pottery, then \"finish\".\n"
+  } else {
+    free = dig.free_diggers().with_noun("digger", "diggers")
+    "Day {dig.day()} of {days}. {free} free, £{dig.money}. Your orders?\n"
+  }
+}
+
+pub fn explain_refusal(refusal: Refusal) -> Text {
+  match refusal {
+    :time_is_up => "Your {days} days are up."
+    :bedrock(spot) => "There's only bedrock at {spot.letter}."
+    :not_uncovered(number) => "Layer {number} isn't uncovered anywhere."
+    :already_drawn(spot) => "The top layer at {spot.letter} is already drawn."
+    :already_sieved(spot) => "The top layer at {spot.letter} is already sieved."
+    :no_such_find(number) => "There's no find #{number}."
+    :already_dated(number) => "Find #{number} is already dated."
+    :already_sent(number) => "Find #{number} is already at the lab."
+    :not_a_sample => "Only a sample can be rushed."
+    :too_late(number) => "The lab can't have #{number} ready in time."
+    :cannot_afford(price) => "The lab wants £{price}, and you don't have it."
+  }
+}
+
+pub fn explain_mistake(mistake: Mistake) -> Text {
+  match mistake {
+    :unknown_order(word) => "\"{word}\" isn't an order. Try \"help\"."
+    :needs_spot(order) => "Say where, as in \"{order} a\"."
+    :not_a_spot(word) => "\"{word}\" isn't a spot. They're A to F, and a comma goes between orders."
+    :spot_or_draw => "\"d\" there could be spot D or \"draw\". Split the order with a comma."
+    :needs_find(order) => "Say which find, as in \"{order} 1\"."
+    :not_a_number(word) => "\"{word}\" isn't the number of a find."
+    :takes_nothing(order) => "Nothing goes after \"{order}\"."
+  }
+}
