@@ -1,5 +1,7 @@
 import ./fixtures { grainy_site, small_site }
 import ./past
+import ./report
+import ./score
 
 fn say(edit dig: Dig, line: Str) -> List<Text> {
   answer(edit dig, line).text.lines().map(each => Text(each))

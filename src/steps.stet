@@ -1,0 +1,99 @@
+// Does one step of work, and says what came of it.
+import ./commands { Command }
+import ./dig { Dig, Service, has_all_that_is_due }
+import ./help
+import ./lab_wording { announce, find_list, price_tag }
+import ./picture
+import ./report
+import ./score
+import ./site { Spot }
+import ./wording { named }
+
+fn draw(edit dig: Dig, spot: Spot) -> Text {
+  spots = dig.draw(spot)
+  layer = dig.face(spot)?.layer else panic("it was just drawn")
+  "Drew {named(layer)} at {spots.map(each => each.letter).join(", ")}.\n"
+}
+
+fn sieve(edit dig: Dig, spot: Spot) -> Text {
+  count = dig.sieve(spot)
+  layer = dig.face(spot)?.layer else panic("it was just sieved")
+  labels = dig.labels()
+  found = List.filled_by(count, offset => {
+    at = labels.size - count + offset
+    kind = labels[at].kind
+    "#{at + 1} {kind.name} ({price_tag(dig.offer(kind))})"
+  })
+
+  haul = if count == 0 { "nothing" } else { found.join(", ") }
+  "Sieved {named(layer)} at {spot.letter}: {haul}.\n"
+}
+
+fn remove(edit dig: Dig, spot: Spot) -> Text {
+  was_drawn = dig.is_top_drawn(spot)
+  layer = dig.remove(spot)
+  below = if dig.face(spot) is some(face) {
+    ([named(face.layer)] + picture.glimpses(face)).join(" ")
+  } else {
+    "bedrock"
+  }
+
+  warning = if was_drawn { "" } else { ", undrawn" }
+  "Removed {named(layer)} at {spot.letter}{warning}. Under it is {below}.\n"
+}
+
+fn date(edit dig: Dig, find_number: Int, service: Service) -> Text {
+  claim if succeeds and dig.records.results != (old dig).records.results {
+    result.ends_with(" Score: {score.total(dig.records)}.\n")
+  }
+
+  match dig.date(find_number, service) {
+    :dated(dated) => announce(dig, dated)
+    :sent(sample) => {
+      name = "#{find_number} {dig.labels()[find_number - 1].kind.name}"
+      "{name} goes to the lab for £{sample.price}. It's due on day {sample.due_day}.\n"
+    }
+  }
+}
+
+pub fn lab_reports(edit dig: Dig) -> Text {
+  claim has_all_that_is_due(dig)
+  claim dig.shifts_used == (old dig).shifts_used
+  claim every spot: Spot { dig.face(spot)?.layer == (old dig).face(spot)?.layer }
+  claim result.is_empty() or result.ends_with(" Score: {score.total(dig.records)}.\n")
+
+  var text = ""
+  while dig.collect_result() is some(dated) { text += "The lab reports on {announce(dig, dated)}" }
+  text
+}
+
+pub fn carry_out(edit dig: Dig, command: Command) -> Text {
+  // An order that's refused costs nothing, and nor does looking.
+  claim if fails or command is :look | :finds | :notes | :help | :finish { identical(dig, old dig) }
+
+  // A job takes one digger, and uncovers nothing at any other spot.
+  claim if succeeds and command is :work(_, _) { dig.shifts_used == (old dig).shifts_used + 1 }
+  claim if command is :work(_, spot) {
+    every other: Spot {
+      other == spot or dig.face(other)?.layer == (old dig).face(other)?.layer
+    }
+  }
+
+  match command {
+    :work(:draw, spot) => draw(edit dig, spot)
+    :work(:sieve, spot) => sieve(edit dig, spot)
+    :work(:remove, spot) => remove(edit dig, spot)
+    :work_on_layer(_, _) => panic("a layer's number is spelled out first")
+    :date(find_number) => date(edit dig, find_number, :standard)
+    :rush(find_number) => date(edit dig, find_number, :rush)
+    :next => {
+      dig.end_day()
+      "The diggers go home.\n"
+    }
+    :look => picture.trench(dig)
+    :finds => find_list(dig)
+    :notes => report.notes(dig.records)
+    :help => help.instructions()
+    :finish => ""
+  }
+}
