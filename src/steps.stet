@@ -1,5 +1,4 @@
 // Does one step of work, and says what came of it.
-import ./commands { Command }
 import ./dig { Dig, Service, has_all_that_is_due }
 import ./help
 import ./lab_wording { announce, find_list, price_tag }
@@ -8,6 +7,15 @@ import ./report
 import ./score
 import ./site { Spot }
 import ./wording { named }
+
+pub table Job | letter: Char {
+  draw        | 'd'
+  sieve       | 's'
+  remove      | 'r'
+}
+
+// One piece of work, which is done or refused as a whole.
+pub type Step = work(Job, Spot) | date(Int) | rush(Int) | next | look | finds | notes | help
 
 fn draw(edit dig: Dig, spot: Spot) -> Text {
   spots = dig.draw(spot)
@@ -67,23 +75,22 @@ pub fn lab_reports(edit dig: Dig) -> Text {
   text
 }
 
-pub fn carry_out(edit dig: Dig, command: Command) -> Text {
-  // An order that's refused costs nothing, and nor does looking.
-  claim if fails or command is :look | :finds | :notes | :help | :finish { identical(dig, old dig) }
+pub fn carry_out(edit dig: Dig, step: Step) -> Text {
+  // A step that's refused costs nothing, and nor does looking.
+  claim if fails or step is :look | :finds | :notes | :help { identical(dig, old dig) }
 
   // A job takes one digger, and uncovers nothing at any other spot.
-  claim if succeeds and command is :work(_, _) { dig.shifts_used == (old dig).shifts_used + 1 }
-  claim if command is :work(_, spot) {
+  claim if succeeds and step is :work(_, _) { dig.shifts_used == (old dig).shifts_used + 1 }
+  claim if step is :work(_, spot) {
     every other: Spot {
       other == spot or dig.face(other)?.layer == (old dig).face(other)?.layer
     }
   }
 
-  match command {
+  match step {
     :work(:draw, spot) => draw(edit dig, spot)
     :work(:sieve, spot) => sieve(edit dig, spot)
     :work(:remove, spot) => remove(edit dig, spot)
-    :work_on_layer(_, _) => panic("a layer's number is spelled out first")
     :date(find_number) => date(edit dig, find_number, :standard)
     :rush(find_number) => date(edit dig, find_number, :rush)
     :next => {
@@ -94,6 +101,5 @@ pub fn carry_out(edit dig: Dig, command: Command) -> Text {
     :finds => find_list(dig)
     :notes => report.notes(dig.records)
     :help => help.instructions()
-    :finish => ""
   }
 }

@@ -1,10 +1,10 @@
 // Runs each line that the player types: which steps are taken, in what order, and when to stop.
-import ./commands { Command, Job }
 import ./dig { Dig, Refusal, diggers, has_all_that_is_due, has_result }
 import ./lab_wording { find_list, reminder }
+import ./orders { Order, parse, says_next }
 import ./picture
 import ./site { Spot }
-import ./steps { carry_out, lab_reports }
+import ./steps { Job, Step, carry_out, lab_reports }
 import ./wording { explain_mistake, explain_refusal, status }
 
 spec fn only_repeats_were_refused() -> Bool {
@@ -15,29 +15,24 @@ spec fn only_repeats_were_refused() -> Bool {
 
 // Each job on this line so far was over before that many shifts had been used.
 spec fn jobs_ended_before(shifts: Int) -> Bool {
-  every carry_out(then, command) returned _ {
-    if command is :work(_, _) { then.shifts_used < shifts }
+  every carry_out(then, step) returned _ {
+    if step is :work(_, _) { then.shifts_used < shifts }
   }
 }
 
 spec fn no_job_was_done() -> Bool {
-  every carry_out(_, command) returned _ { command is not :work(_, _) }
+  every carry_out(_, step) returned _ { step is not :work(_, _) }
 }
 
 spec fn shows(dig: Dig, spot: Spot, layer_number: Int) -> Bool {
   dig.face(spot) is some(face) and face.layer.number == layer_number
 }
 
-// The steps that an order stands for just now. Only a job on a layer can have several.
-fn spell_out(dig: Dig, order: Command) -> List<Command> {
-  claim if order is not :work_on_layer(_, _) { succeeds and result == [order] }
-
+// The steps that a job on a layer stands for just now.
+fn spell_out(dig: Dig, job: Job, number: Int) -> List<Step> {
   // A number is refused only if its layer is uncovered nowhere, and stands for no other spots.
-  claim if order is :work_on_layer(_, number) {
-    succeeds == any spot: Spot { shows(dig, spot, number) }
-  }
-
-  claim if succeeds and order is :work_on_layer(job, number) {
+  claim succeeds == any spot: Spot { shows(dig, spot, number) }
+  claim if succeeds {
     every step in result {
       step is :work(same, spot) and same == job and shows(dig, spot, number)
     }
@@ -54,7 +49,7 @@ fn spell_out(dig: Dig, order: Command) -> List<Command> {
     }
   }
 
-  claim if succeeds and order is :work_on_layer(job, number) {
+  claim if succeeds {
     every spot: Spot {
       if shows(dig, spot, number) {
         if job == :draw {
@@ -66,25 +61,30 @@ fn spell_out(dig: Dig, order: Command) -> List<Command> {
     }
   }
 
-  :work_on_layer(job, number) = order else return [order]
   var spots = Spot.all.filter(spot => dig.face(spot)?.layer.number == number)
   if spots.is_empty() { fail Refusal.not_uncovered(number) }
 
   // One drawing takes in all the spots.
   if job == :draw { spots.truncate(1) }
-  spots.map(spot => Command.work(job, spot))
+  spots.map(spot => Step.work(job, spot))
 }
 
 // If an order names a layer, this is its job, and that layer is on top at this spot.
-spec fn keeps_to(order: Command, dig: Dig, job: Job, spot: Spot) -> Bool {
+spec fn keeps_to(order: Order, dig: Dig, job: Job, spot: Spot) -> Bool {
   if order is :work_on_layer(ordered, number) { job == ordered and shows(dig, spot, number) }
 }
 
 // A refusal that ends its line, and whether it left any of its own order's steps untried.
 data Halt { refusal: Refusal, has_steps_left: Bool = false }
 
+type Outcome = done | finished
+
 // Carries out one order, and adds to `text` the answer to each step and the results that it brings.
-fn obey(edit dig: Dig, order: Command, edit text: Text) {
+fn obey(edit dig: Dig, order: Order, edit text: Text) -> Outcome {
+  // An order that's one step is tried as that step, once, and "finish" takes none.
+  claim if order is :step(step) { carry_out(_, step) called and carry_out.calls.size == 1 }
+  claim if order == :finish { succeeds and result == :finished and identical(dig, old dig) }
+
   // A job on a layer's number never draws, sieves or removes any other layer.
   claim before Dig.draw(now, spot) { keeps_to(order, now, :draw, spot) }
   claim before Dig.sieve(now, spot) { keeps_to(order, now, :sieve, spot) }
@@ -102,15 +102,24 @@ fn obey(edit dig: Dig, order: Command, edit text: Text) {
   // Time only moves on, and each job that's done uses some.
   claim dig.shifts_used >= (old dig).shifts_used and dig.money <= (old dig).money
   claim jobs_ended_before(dig.shifts_used + 1)
-  claim if order == :next or dig.shifts_used == (old dig).shifts_used { no_job_was_done() }
+  claim if order == :step(:next) or dig.shifts_used == (old dig).shifts_used { no_job_was_done() }
 
   claim if has_all_that_is_due(old dig) { has_all_that_is_due(dig) }
 
-  steps = spell_out(dig, order) catch refusal { fail Halt { refusal } }
+  steps: List<Step> = match order {
+    :step(step) => [step]
+    :work_on_layer(job, number) => spell_out(dig, job, number) catch refusal {
+      fail Halt { refusal }
+    }
+    :finish => return :finished
+  }
+
   for at, step in steps {
     invariant dig.shifts_used >= (old dig).shifts_used and dig.money <= (old dig).money
     invariant jobs_ended_before(dig.shifts_used + 1)
-    invariant if order == :next or dig.shifts_used == (old dig).shifts_used { no_job_was_done() }
+    invariant if order == :step(:next) or dig.shifts_used == (old dig).shifts_used {
+      no_job_was_done()
+    }
 
     // A job at one spot leaves the layer uncovered at those that are still to come.
     invariant if order is :work_on_layer(_, number) {
@@ -129,6 +138,8 @@ fn obey(edit dig: Dig, order: Command, edit text: Text) {
 
     text += lab_reports(edit dig)
   }
+
+  :done
 }
 
 pub data Answer { text: Text, is_finished: Bool = false }
@@ -143,14 +154,14 @@ pub fn answer(edit dig: Dig, line: Str) -> Answer {
   claim dig.money <= (old dig).money and dig.shifts_used >= (old dig).shifts_used
 
   // A line with a mistake in it does nothing.
-  claim if commands.parse failed _ { identical(dig, old dig) }
+  claim if parse failed _ { identical(dig, old dig) }
 
   // Nothing follows a job or a dating that was refused, unless that work was already done.
   claim before carry_out(_, _) { only_repeats_were_refused() }
   claim before carry_out(_, _) { not spell_out failed _ }
 
   // Only the word "next" gives up a day's unused diggers.
-  claim before Dig.end_day(_) { commands.says_next(line) }
+  claim before Dig.end_day(_) { says_next(line) }
 
   // "next" never gives up a whole day that a job on this line has only just brought on.
   claim before Dig.end_day(now) {
@@ -163,26 +174,24 @@ pub fn answer(edit dig: Dig, line: Str) -> Answer {
     if has_all_that_is_due(old dig) { has_all_that_is_due(now) }
   }
 
-  orders = commands.parse(line) catch mistake {
+  orders = parse(line) catch mistake {
     return Answer { text: "{explain_mistake(mistake)} Nothing was done.\n{status(dig)}" }
   }
 
   first_day = dig.day()
   var text = "", last_job_ended_day = false
-  for at, command in orders {
+  for at, order in orders {
     invariant jobs_ended_before(dig.shifts_used + 1)
     invariant last_job_ended_day or dig.free_diggers() < 3 or jobs_ended_before(dig.shifts_used)
 
-    if command == :finish { return Answer { text, is_finished: true } }
-
     // In "dsr b, next", the player means the day that the jobs took, and not the one after it.
-    if command == :next and last_job_ended_day and not dig.is_over() {
+    if order == :step(:next) and last_job_ended_day and not dig.is_over() {
       text += "That day has already ended.\n"
       continue
     }
 
     shifts_before = dig.shifts_used
-    obey(edit dig, command, edit text) catch halt {
+    outcome = obey(edit dig, order, edit text) catch halt {
       text += "{explain_refusal(halt.refusal)}\n"
       if halt.has_steps_left or at + 1 < orders.size {
         text += "The rest of the line was skipped.\n"
@@ -191,7 +200,9 @@ pub fn answer(edit dig: Dig, line: Str) -> Answer {
       break
     }
 
-    has_worked = command != :next and dig.shifts_used > shifts_before
+    if outcome == :finished { return Answer { text, is_finished: true } }
+
+    has_worked = order != :step(:next) and dig.shifts_used > shifts_before
     if has_worked { last_job_ended_day = dig.free_diggers() == diggers }
   }
 

@@ -66,16 +66,20 @@ test "after the last day, a coin can still be dated, but not a sample" {
   expect answer(edit dig, "date 2, finish").is_finished and dig.money == 290
 }
 
-test "any orders can be given, and a report written" (seed: Int, orders: List<Command>) {
+test "any orders can be given, and a report written" (seed: Int, orders: List<Order>) {
   var dig = Dig(past.invent(seed))
   for order in orders {
-    steps = spell_out(dig, order) catch _ { continue }
-    for step in steps {
-      before = copy dig
-      _ = carry_out(edit dig, step) catch _ { expect dig.records == before.records }
-      _ = lab_reports(edit dig)
-      expect score.total(dig.records) >= score.total(before.records)
+    before = copy dig
+    var text = "", is_halted = false
+    _ = obey(edit dig, order, edit text) catch _ { is_halted = true }
+
+    // A job on a layer may be refused at one spot and done at another, which then uses a digger.
+    is_refused = is_halted or text.contains(" is already ")
+    if is_refused and (order is :step(_) or dig.shifts_used == before.shifts_used) {
+      expect dig == before
     }
+
+    expect score.total(dig.records) >= score.total(before.records)
   }
 
   _ = closing(edit dig)
@@ -131,10 +135,10 @@ test "a dating that the grant can't cover skips the rest of its line" {
 
 test "a layer's number stands for the spots where it's uncovered, or the first for a drawing" {
   var dig = Dig(small_site())
-  expect spell_out(dig, :work_on_layer(:sieve, 102)) == [:work(:sieve, :a)]
+  expect spell_out(dig, :sieve, 102) == [:work(:sieve, :a)]
   _ = dig.remove(:c)
-  expect spell_out(dig, :work_on_layer(:remove, 102)) == [:work(:remove, :a), :work(:remove, :c)]
-  expect spell_out(dig, :work_on_layer(:draw, 102)) == [:work(:draw, :a)]
+  expect spell_out(dig, :remove, 102) == [:work(:remove, :a), :work(:remove, :c)]
+  expect spell_out(dig, :draw, 102) == [:work(:draw, :a)]
 }
 
 test "a layer that's gone, buried or unheard of is refused, even after the last day" {
@@ -150,6 +154,6 @@ test "a layer that's gone, buried or unheard of is refused, even after the last 
 test "a job on a layer passes over a spot where it was already done" {
   var dig = Dig(small_site()), text = ""
   _ = dig.sieve(:b)
-  obey(edit dig, :work_on_layer(:sieve, 104), edit text)
+  expect obey(edit dig, :work_on_layer(:sieve, 104), edit text) == :done
   expect text == "The top layer at B is already sieved.\nSieved fire 104 at C: nothing.\n"
 }

@@ -1,5 +1,5 @@
 // Words the prompt, and what's wrong with an order.
-import ./commands { Mistake }
+import ./orders { Mistake }
 import ./dig { Dig, Refusal, days }
 import ./site { Layer }
 
@@ -33,11 +33,11 @@ pub fn explain_refusal(refusal: Refusal) -> Text {
 pub fn explain_mistake(mistake: Mistake) -> Text {
   match mistake {
     :unknown_order(word) => "\"{word}\" isn't an order. Try \"help\"."
-    :needs_spot(order) => "Say where, as in \"{order} a\"."
+    :needs_spot(verb) => "Say where, as in \"{verb} a\"."
     :not_a_spot(word) => "\"{word}\" isn't a spot. They're A to F, and a comma goes between orders."
     :spot_or_draw => "\"d\" there could be spot D or \"draw\". Split the order with a comma."
-    :needs_find(order) => "Say which find, as in \"{order} 1\"."
+    :needs_find(verb) => "Say which find, as in \"{verb} 1\"."
     :not_a_number(word) => "\"{word}\" isn't the number of a find."
-    :takes_nothing(order) => "Nothing goes after \"{order}\"."
+    :takes_nothing(verb) => "Nothing goes after \"{verb}\"."
   }
 }

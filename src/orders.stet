@@ -1,39 +1,30 @@
 // Reads a line of orders, such as "draw a, remove 106 b, date 3".
 import ./site { Spot }
+import ./steps { Job, Step }
 
-pub table Job | letter: Char {
-  draw        | 'd'
-  sieve       | 's'
-  remove      | 'r'
-}
-
-pub type Command =
-  | work(Job, Spot)
-  | work_on_layer(Job, number: Int)
-  | date(Int)
-  | rush(Int)
-  | next
-  | look
-  | finds
-  | notes
-  | help
+// What the player asks for. A clause, which is the words between two commas, may be short for
+// several orders: "dr a 106" is read as "d a, r a, d 106, r 106".
+pub type Order =
+  | step(Step)
+  | work_on_layer(Job, number: Int)  // its steps depend on what's uncovered when its turn comes
   | finish
 
 pub type Mistake =
   | unknown_order(Text)
-  | needs_spot(order: Text)
+  | needs_spot(verb: Text)
   | not_a_spot(Text)
   | spot_or_draw
-  | needs_find(order: Text)
+  | needs_find(verb: Text)
   | not_a_number(Text)
-  | takes_nothing(order: Text)
+  | takes_nothing(verb: Text)
 
-table plain_command(word: Str) -> Command? {
-  "next"              => :next
-  "look" or "l"       => :look
-  "finds"             => :finds
-  "notes" or "report" => :notes
-  "help" or "?"       => :help
+// The orders that are one word. The first word of any clause is its verb.
+table plain_order(verb: Str) -> Order? {
+  "next"              => :step(:next)
+  "look" or "l"       => :step(:look)
+  "finds"             => :step(:finds)
+  "notes" or "report" => :step(:notes)
+  "help" or "?"       => :step(:help)
   "finish" or "quit"  => :finish
   else                => none
 }
@@ -67,14 +58,14 @@ fn could_be_draw(words: [Str], at: Size) -> Bool {
 }
 
 // Whether the words between two commas are accepted.
-spec fn is_order(order: Str, arguments: [Str]) -> Bool {
-  if plain_command(order) is not none { return arguments.is_empty() }
+spec fn is_order(verb: Str, arguments: [Str]) -> Bool {
+  if plain_order(verb) is not none { return arguments.is_empty() }
   if arguments.is_empty() { return false }
-  if order == "date" or order == "rush" {
+  if verb == "date" or verb == "rush" {
     return every word in arguments { word.trim_prefix("#").to_int() is not none }
   }
 
-  jobs_named(order) is not none
+  jobs_named(verb) is not none
     and (every word in arguments { is_spot_or_layer(word) })
     and every at in 1..arguments.size - 1 {
       if arguments[at] == "d" { arguments[at - 1] == "c" and arguments[at + 1] == "e" }
@@ -92,35 +83,35 @@ pub proof fn a_lost_comma_is_noticed(words: [Str], gap: Size) {
   }
 }
 
-fn parse_order(order: Str, arguments: [Str]) -> List<Command> {
-  claim succeeds == is_order(order, arguments)
-  claim if succeeds { result.has(:next) == (order == "next") }
+fn parse_clause(verb: Str, arguments: [Str]) -> List<Order> {
+  claim succeeds == is_order(verb, arguments)
+  claim if succeeds { result.has(:step(:next)) == (verb == "next") }
 
-  var commands = List<Command>()
-  if plain_command(order) is some(command) {
-    if not arguments.is_empty() { fail Mistake.takes_nothing(order) }
-    commands.push(command)
-  } else if order == "date" or order == "rush" {
-    if arguments.is_empty() { fail Mistake.needs_find(order) }
+  var orders = List<Order>()
+  if plain_order(verb) is some(order) {
+    if not arguments.is_empty() { fail Mistake.takes_nothing(verb) }
+    orders.push(order)
+  } else if verb == "date" or verb == "rush" {
+    if arguments.is_empty() { fail Mistake.needs_find(verb) }
     for word in arguments {
       number = word.trim_prefix("#").to_int() else fail Mistake.not_a_number(word)
-      commands.push(if order == "rush" { :rush(number) } else { :date(number) })
+      orders.push(:step(if verb == "rush" { :rush(number) } else { :date(number) }))
     }
   } else {
-    jobs = jobs_named(order) else fail Mistake.unknown_order(order)
-    if arguments.is_empty() { fail Mistake.needs_spot(order) }
+    jobs = jobs_named(verb) else fail Mistake.unknown_order(verb)
+    if arguments.is_empty() { fail Mistake.needs_spot(verb) }
     for at, word in arguments {
       if could_be_draw(arguments, at) { fail Mistake.spot_or_draw }
       if Spot.from_name(word) is some(spot) {
-        for job in jobs { commands.push(:work(job, spot)) }
+        for job in jobs { orders.push(:step(:work(job, spot))) }
       } else {
         number = layer_named(word) else fail Mistake.not_a_spot(word)
-        for job in jobs { commands.push(:work_on_layer(job, number)) }
+        for job in jobs { orders.push(:work_on_layer(job, number)) }
       }
     }
   }
 
-  commands
+  orders
 }
 
 // Whether one of a line's orders is the word "next", in capitals or not.
@@ -130,15 +121,15 @@ pub spec fn says_next(line: Str) -> Bool {
 
 // A mistake anywhere fails the whole line, so that a mistyped "draw" isn't followed by its
 // "remove".
-pub fn parse(line: Str) -> List<Command> {
-  claim if succeeds and result.has(:next) { says_next(line) }
+pub fn parse(line: Str) -> List<Order> {
+  claim if succeeds and result.has(:step(:next)) { says_next(line) }
 
-  var commands = List<Command>()
+  var orders = List<Order>()
   lowered = line.lower_ascii()
   for clause in lowered.split(',') {
     words = clause.words().list()
-    if not words.is_empty() { commands.append(parse_order(words[0], words[1..])) }
+    if not words.is_empty() { orders.append(parse_clause(words[0], words[1..])) }
   }
 
-  commands
+  orders
 }

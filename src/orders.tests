@@ -1,23 +1,28 @@
-expect parse("draw a") == [:work(:draw, :a)]
-expect parse("  REMOVE A\tf ") == [:work(:remove, :a), :work(:remove, :f)]
-expect parse("d d") == [:work(:draw, :d)]
-expect parse("sieve c,date 2 #10, next") == [:work(:sieve, :c), :date(2), :date(10), :next]
-expect parse("RUSH 2 #10, date 3") == [:rush(2), :rush(10), :date(3)]
+fn as_orders(steps: [Step]) -> List<Order> { steps.map(step => Order.step(step)) }
+
+expect parse("draw a") == as_orders([:work(:draw, :a)])
+expect parse("  REMOVE A\tf ") == as_orders([:work(:remove, :a), :work(:remove, :f)])
+expect parse("d d") == as_orders([:work(:draw, :d)])
+
+expect parse("sieve c,date 2 #10, next")
+  == as_orders([:work(:sieve, :c), :date(2), :date(10), :next])
+
+expect parse("RUSH 2 #10, date 3") == as_orders([:rush(2), :rush(10), :date(3)])
 expect parse(" , ") == []
-expect parse("l, report, ?, quit") == [:look, :notes, :help, :finish]
+expect parse("l, report, ?, quit") == [:step(:look), :step(:notes), :step(:help), :finish]
 
 test "letters give several jobs at each spot in turn" {
-  expect parse("dsr b") == [:work(:draw, :b), :work(:sieve, :b), :work(:remove, :b)]
+  expect parse("dsr b") == as_orders([:work(:draw, :b), :work(:sieve, :b), :work(:remove, :b)])
   expect parse("sr a b")
-    == [:work(:sieve, :a), :work(:remove, :a), :work(:sieve, :b), :work(:remove, :b)]
+    == as_orders([:work(:sieve, :a), :work(:remove, :a), :work(:sieve, :b), :work(:remove, :b)])
   expect parse(each("rd a", "rr a", "dr. a")) fails :unknown_order(_)
 }
 
 test "a layer's number can stand in place of a spot, and takes its jobs one at a time" {
   expect parse("r 107 c 106")
-    == [:work_on_layer(:remove, 107), :work(:remove, :c), :work_on_layer(:remove, 106)]
+    == [:work_on_layer(:remove, 107), :step(:work(:remove, :c)), :work_on_layer(:remove, 106)]
   expect parse("dsr 106 c") == parse("d 106, s 106, r 106, dsr c")
-  expect parse("date 106") == [:date(106)]
+  expect parse("date 106") == as_orders([:date(106)])
 }
 
 test "a layer's number is three digits, from 100 to 999" {
@@ -52,10 +57,11 @@ test "a \"d\" between two spots is a mistake, unless they're C and E" {
 }
 
 test "a \"d\" that's first, last or in \"c d e\" is a spot, and excuses no other" {
-  expect parse("r d a") == [:work(:remove, :d), :work(:remove, :a)]
-  expect parse("r b d, d d") == [:work(:remove, :b), :work(:remove, :d), :work(:draw, :d)]
-  expect parse("d d d") == [:work(:draw, :d), :work(:draw, :d)]
-  expect parse("draw a b c d e f") == Spot.all.map(spot => Command.work(:draw, spot))
+  expect parse("r d a") == as_orders([:work(:remove, :d), :work(:remove, :a)])
+  expect parse("r b d, d d")
+    == as_orders([:work(:remove, :b), :work(:remove, :d), :work(:draw, :d)])
+  expect parse("d d d") == as_orders([:work(:draw, :d), :work(:draw, :d)])
+  expect parse("draw a b c d e f") == Spot.all.map(spot => Order.step(:work(:draw, spot)))
   expect parse(each("r d d d", "r c d e d a", "r c d d e", "r c a d b e")) fails :spot_or_draw
 }
 
@@ -77,7 +83,7 @@ test "the leftmost mistake is reported" {
 
 test "\"f\" is only a spot" {
   expect parse(each("f", "F", "f a", "dsr b, f")) fails :unknown_order("f")
-  expect parse("s b f") == [:work(:sieve, :b), :work(:sieve, :f)]
+  expect parse("s b f") == as_orders([:work(:sieve, :b), :work(:sieve, :f)])
 }
 
 fn is_read(line: Str) -> Bool {
@@ -108,6 +114,6 @@ test "a space for the comma between two orders spoils the line, unless it makes 
 }
 
 test "any line is read or refused" (line: Text) {
-  commands = parse(line) catch _ { return }
-  expect commands.size <= 3 * line.size
+  orders = parse(line) catch _ { return }
+  expect orders.size <= 3 * line.size
 }
