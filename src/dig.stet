@@ -62,6 +62,11 @@ pub type Refusal =
   | too_late(Int)
   | cannot_afford(price: Int)
 
+// Whether what was asked for had been done before, so that the orders after it still make sense.
+pub fn Refusal.is_already_done(self) -> Bool {
+  self is :already_drawn(_) | :already_sieved(_) | :already_dated(_) | :already_sent(_)
+}
+
 pub type Dig {
   site: Site,
   left: List<Size>,                  // how many layers are still in the ground at each spot

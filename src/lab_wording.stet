@@ -4,7 +4,6 @@ import ./dig { Dig, Offer, Service }
 import ./finds { FindKind }
 import ./records { LabResult }
 import ./score
-import ./wording { named }
 
 pub fn price_tag(offer: Offer) -> Text {
   match offer {
@@ -34,7 +33,7 @@ pub fn find_list(dig: Dig) -> Text {
       none => (Text(label.kind.name), prospect(dig, at + 1, label.kind))
     }
 
-    rows.push(["#{at + 1}", "{named(label.layer)} at {label.spot.letter}", what, made])
+    rows.push(["#{at + 1}", "{label.layer.name()} at {label.spot.letter}", what, made])
   }
 
   unicode.format_table(rows, [:right])
@@ -64,5 +63,5 @@ pub fn announce(dig: Dig, dated: LabResult) -> Text {
   layer = dig.labels()[dated.find_number - 1].layer
   made = "AD {dated.dating.earliest} to {dated.dating.latest}"
   points = score.total(dig.records)
-  "#{dated.find_number}, from {named(layer)}: {dated.dating.name}, {made}. Score: {points}.\n"
+  "#{dated.find_number}, from {layer.name()}: {dated.dating.name}, {made}. Score: {points}.\n"
 }

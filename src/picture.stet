@@ -56,7 +56,7 @@ fn caption(dig: Dig, spot: Spot) -> List<Text> {
     "not drawn"
   }
 
-  var lines: List<Text> = ["[{spot.letter}]", "{face.layer.kind.name} {face.layer.number}", drawn]
+  var lines: List<Text> = ["[{spot.letter}]", face.layer.name(), drawn]
   if dig.is_top_sieved(spot) { lines.push("sieved") } else { lines.append(glimpses(face)) }
   lines
 }

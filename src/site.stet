@@ -16,6 +16,8 @@ pub type LayerKind = floor | mosaic | pit | fire | rubbish
 // What a digger can tell by looking at a layer. The number says nothing about its age.
 pub data Layer { number: Int, kind: LayerKind }
 
+pub fn Layer.name(self) -> Text { "{@kind.name} {@number}" }
+
 // The part of a layer that lies at one spot.
 pub data Patch {
   layer: Layer,

@@ -6,7 +6,6 @@ import ./picture
 import ./report
 import ./score
 import ./site { Spot }
-import ./wording { named }
 
 pub table Job | letter: Char {
   draw        | 'd'
@@ -20,7 +19,7 @@ pub type Step = work(Job, Spot) | date(Int) | rush(Int) | next | look | finds | 
 fn draw(edit dig: Dig, spot: Spot) -> Text {
   spots = dig.draw(spot)
   layer = dig.face(spot)?.layer else panic("it was just drawn")
-  "Drew {named(layer)} at {spots.map(each => each.letter).join(", ")}.\n"
+  "Drew {layer.name()} at {spots.map(each => each.letter).join(", ")}.\n"
 }
 
 fn sieve(edit dig: Dig, spot: Spot) -> Text {
@@ -34,20 +33,20 @@ fn sieve(edit dig: Dig, spot: Spot) -> Text {
   })
 
   haul = if count == 0 { "nothing" } else { found.join(", ") }
-  "Sieved {named(layer)} at {spot.letter}: {haul}.\n"
+  "Sieved {layer.name()} at {spot.letter}: {haul}.\n"
 }
 
 fn remove(edit dig: Dig, spot: Spot) -> Text {
   was_drawn = dig.is_top_drawn(spot)
   layer = dig.remove(spot)
   below = if dig.face(spot) is some(face) {
-    ([named(face.layer)] + picture.glimpses(face)).join(" ")
+    ([face.layer.name()] + picture.glimpses(face)).join(" ")
   } else {
     "bedrock"
   }
 
   warning = if was_drawn { "" } else { ", undrawn" }
-  "Removed {named(layer)} at {spot.letter}{warning}. Under it is {below}.\n"
+  "Removed {layer.name()} at {spot.letter}{warning}. Under it is {below}.\n"
 }
 
 fn date(edit dig: Dig, find_number: Int, service: Service) -> Text {

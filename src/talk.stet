@@ -1,12 +1,11 @@
 // Runs each line that the player types: which steps are taken, in what order, and when to stop.
 import ./dig { Dig, Refusal, diggers, has_all_that_is_due, has_result }
-import ./lab_wording { find_list, reminder }
 import ./orders { Order, parse, says_next }
-import ./picture
 import ./site { Spot }
 import ./steps { Job, Step, carry_out, lab_reports }
-import ./wording { explain_mistake, explain_refusal, status }
+import ./wording
 
+// This lists the refusals afresh, so that it can check `Refusal.is_already_done`.
 spec fn only_repeats_were_refused() -> Bool {
   every carry_out(_, _) failed refusal {
     refusal is :already_drawn(_) | :already_sieved(_) | :already_dated(_) | :already_sent(_)
@@ -74,16 +73,27 @@ spec fn keeps_to(order: Order, dig: Dig, job: Job, spot: Spot) -> Bool {
   if order is :work_on_layer(ordered, number) { job == ordered and shows(dig, spot, number) }
 }
 
-// A refusal that ends its line, and whether it left any of its own order's steps untried.
-data Halt { refusal: Refusal, has_steps_left: Bool = false }
+// Adds to `text` the answer to a step, and the results that it brings. Work that was already done
+// is passed over, and any other refusal is a failure.
+fn take_step(edit dig: Dig, step: Step, edit text: Text) {
+  text += carry_out(edit dig, step) catch refusal {
+    if not refusal.is_already_done() { fail refusal }
+    text += wording.explain_refusal(refusal)
+    return
+  }
 
-type Outcome = done | finished
+  text += lab_reports(edit dig)
+}
 
-// Carries out one order, and adds to `text` the answer to each step and the results that it brings.
-fn obey(edit dig: Dig, order: Order, edit text: Text) -> Outcome {
+// Whether a line goes on after an order, or stops there, or the whole dig does.
+type Outcome = goes_on | halted | finished
+
+// Carries out one order, and adds its answer to `text`. A refusal that halts it also skips
+// `later_orders`, which are those after it on its line.
+fn obey(edit dig: Dig, order: Order, later_orders: [Order], edit text: Text) -> Outcome {
   // An order that's one step is tried as that step, once, and "finish" takes none.
   claim if order is :step(step) { carry_out(_, step) called and carry_out.calls.size == 1 }
-  claim if order == :finish { succeeds and result == :finished and identical(dig, old dig) }
+  claim if order == :finish { result == :finished and identical(dig, old dig) }
 
   // A job on a layer's number never draws, sieves or removes any other layer.
   claim before Dig.draw(now, spot) { keeps_to(order, now, :draw, spot) }
@@ -96,7 +106,7 @@ fn obey(edit dig: Dig, order: Order, edit text: Text) -> Outcome {
   // If that layer is uncovered nowhere, it's refused on any day, and costs nothing.
   claim if order is :work_on_layer(_, number)
       and not any spot: Spot { shows(old dig, spot, number) } {
-    fails and identical(dig, old dig)
+    result == :halted and identical(dig, old dig)
   }
 
   // Time only moves on, and each job that's done uses some.
@@ -106,44 +116,71 @@ fn obey(edit dig: Dig, order: Order, edit text: Text) -> Outcome {
 
   claim if has_all_that_is_due(old dig) { has_all_that_is_due(dig) }
 
-  steps: List<Step> = match order {
-    :step(step) => [step]
-    :work_on_layer(job, number) => spell_out(dig, job, number) catch refusal {
-      fail Halt { refusal }
-    }
-    :finish => return :finished
-  }
-
-  for at, step in steps {
-    invariant dig.shifts_used >= (old dig).shifts_used and dig.money <= (old dig).money
-    invariant jobs_ended_before(dig.shifts_used + 1)
-    invariant if order == :step(:next) or dig.shifts_used == (old dig).shifts_used {
-      no_job_was_done()
+  var untried_steps = 0
+  {
+    steps: List<Step> = match order {
+      :step(step) => [step]
+      :work_on_layer(job, number) => spell_out(dig, job, number)
+      :finish => return :finished
     }
 
-    // A job at one spot leaves the layer uncovered at those that are still to come.
-    invariant if order is :work_on_layer(_, number) {
-      every later in at..steps.size { steps[later] is :work(_, spot) and shows(dig, spot, number) }
-    }
-
-    text += carry_out(edit dig, step) catch refusal {
-      // Where the work was done before, the steps and orders that follow still make sense.
-      if refusal is :already_drawn(_) | :already_sieved(_) | :already_dated(_) | :already_sent(_) {
-        text += "{explain_refusal(refusal)}\n"
-        continue
+    for at, step in steps {
+      invariant dig.shifts_used >= (old dig).shifts_used and dig.money <= (old dig).money
+      invariant jobs_ended_before(dig.shifts_used + 1)
+      invariant if order == :step(:next) or dig.shifts_used == (old dig).shifts_used {
+        no_job_was_done()
       }
 
-      fail Halt { refusal, has_steps_left: at + 1 < steps.size }
-    }
+      // A job at one spot leaves the layer uncovered at those that are still to come.
+      invariant if order is :work_on_layer(_, number) {
+        every later in at..steps.size {
+          steps[later] is :work(_, spot) and shows(dig, spot, number)
+        }
+      }
 
-    text += lab_reports(edit dig)
+      untried_steps = steps.size - at - 1
+      take_step(edit dig, step, edit text)
+    }
+  } catch refusal {
+    text += wording.explain_refusal(refusal)
+    if untried_steps + later_orders.size > 0 { text += wording.rest_was_skipped }
+    return :halted
   }
 
-  :done
+  :goes_on
 }
 
 pub data Answer { text: Text, is_finished: Bool = false }
 
+// Carries out a line's orders in turn, until one of them halts it or finishes the dig.
+fn obey_all(edit dig: Dig, orders: [Order]) -> Answer {
+  var text = "", last_job_ended_day = false
+  for at, order in orders {
+    invariant jobs_ended_before(dig.shifts_used + 1)
+    invariant last_job_ended_day or dig.free_diggers() < 3 or jobs_ended_before(dig.shifts_used)
+
+    // In "dsr b, next", the player means the day that the jobs took, and not the one after it.
+    is_next = order == :step(:next)
+    if is_next and last_job_ended_day and not dig.is_over() {
+      text += wording.day_has_ended
+      continue
+    }
+
+    shifts_before = dig.shifts_used
+    match obey(edit dig, order, orders[at + 1..], edit text) {
+      :goes_on => {}
+      :halted => break
+      :finished => return Answer { text, is_finished: true }
+    }
+
+    has_worked = not is_next and dig.shifts_used > shifts_before
+    if has_worked { last_job_ended_day = dig.free_diggers() == diggers }
+  }
+
+  Answer { text }
+}
+
+// Reads a line and carries it out. Unless it finishes the dig, the answer ends with the prompt.
 pub fn answer(edit dig: Dig, line: Str) -> Answer {
   claim Dig.truth never called
 
@@ -175,43 +212,16 @@ pub fn answer(edit dig: Dig, line: Str) -> Answer {
   }
 
   orders = parse(line) catch mistake {
-    return Answer { text: "{explain_mistake(mistake)} Nothing was done.\n{status(dig)}" }
+    return Answer { text: wording.explain_mistake(mistake) + wording.status(dig) }
   }
 
   first_day = dig.day()
-  var text = "", last_job_ended_day = false
-  for at, order in orders {
-    invariant jobs_ended_before(dig.shifts_used + 1)
-    invariant last_job_ended_day or dig.free_diggers() < 3 or jobs_ended_before(dig.shifts_used)
+  var reply = obey_all(edit dig, orders)
+  if reply.is_finished { return reply }
 
-    // In "dsr b, next", the player means the day that the jobs took, and not the one after it.
-    if order == :step(:next) and last_job_ended_day and not dig.is_over() {
-      text += "That day has already ended.\n"
-      continue
-    }
-
-    shifts_before = dig.shifts_used
-    outcome = obey(edit dig, order, edit text) catch halt {
-      text += "{explain_refusal(halt.refusal)}\n"
-      if halt.has_steps_left or at + 1 < orders.size {
-        text += "The rest of the line was skipped.\n"
-      }
-
-      break
-    }
-
-    if outcome == :finished { return Answer { text, is_finished: true } }
-
-    has_worked = order != :step(:next) and dig.shifts_used > shifts_before
-    if has_worked { last_job_ended_day = dig.free_diggers() == diggers }
-  }
-
-  if dig.day() != first_day {
-    text += "\n{if dig.is_over() { find_list(dig) } else { picture.trench(dig) }}\n"
-    text += reminder(dig)
-  }
-
-  Answer { text: text + status(dig) }
+  if dig.day() != first_day { reply.text += wording.morning(dig) }
+  reply.text += wording.status(dig)
+  reply
 }
 
 // Ends the dig. Any days that are left go by, which brings every outstanding result.

@@ -70,11 +70,11 @@ test "any orders can be given, and a report written" (seed: Int, orders: List<Or
   var dig = Dig(past.invent(seed))
   for order in orders {
     before = copy dig
-    var text = "", is_halted = false
-    _ = obey(edit dig, order, edit text) catch _ { is_halted = true }
+    var text = ""
+    outcome = obey(edit dig, order, [], edit text)
 
     // A job on a layer may be refused at one spot and done at another, which then uses a digger.
-    is_refused = is_halted or text.contains(" is already ")
+    is_refused = outcome == :halted or text.contains(" is already ")
     if is_refused and (order is :step(_) or dig.shifts_used == before.shifts_used) {
       expect dig == before
     }
@@ -145,15 +145,13 @@ test "a layer that's gone, buried or unheard of is refused, even after the last 
   var dig = Dig(small_site()), text = ""
   _ = say(edit dig, "remove b c" + ", next".repeat(each(0, 30)))
   number = each(104, 103, 170)
-  expect obey(edit dig, :work_on_layer(each(Job.all), number), edit text) fails Halt {
-    refusal: :not_uncovered(number),
-    has_steps_left: false,
-  }
+  expect obey(edit dig, :work_on_layer(each(Job.all), number), [], edit text) == :halted
+  expect text == "Layer {number} isn't uncovered anywhere.\n"
 }
 
 test "a job on a layer passes over a spot where it was already done" {
   var dig = Dig(small_site()), text = ""
   _ = dig.sieve(:b)
-  expect obey(edit dig, :work_on_layer(:sieve, 104), edit text) == :done
+  expect obey(edit dig, :work_on_layer(:sieve, 104), [], edit text) == :goes_on
   expect text == "The top layer at B is already sieved.\nSieved fire 104 at C: nothing.\n"
 }

@@ -1,9 +1,9 @@
-// Words the prompt, and what's wrong with an order.
-import ./orders { Mistake }
+// Words what comes between the answers to steps: the prompt, each new morning, and what's wrong
+// with an order.
 import ./dig { Dig, Refusal, days }
-import ./site { Layer }
-
-pub fn named(layer: Layer) -> Text { "{layer.kind.name} {layer.number}" }
+import ./lab_wording { find_list, reminder }
+import ./orders { Mistake }
+import ./picture
 
 pub fn status(dig: Dig) -> Text {
   if dig.is_over() {
@@ -14,8 +14,17 @@ pub fn status(dig: Dig) -> Text {
   }
 }
 
+// What's shown above the prompt when a line has brought on a new day.
+pub fn morning(dig: Dig) -> Text {
+  view = if dig.is_over() { find_list(dig) } else { picture.trench(dig) }
+  "\n{view}\n{reminder(dig)}"
+}
+
+pub const day_has_ended = "That day has already ended.\n"
+pub const rest_was_skipped = "The rest of the line was skipped.\n"
+
 pub fn explain_refusal(refusal: Refusal) -> Text {
-  match refusal {
+  reason: Text = match refusal {
     :time_is_up => "Your {days} days are up."
     :bedrock(spot) => "There's only bedrock at {spot.letter}."
     :not_uncovered(number) => "Layer {number} isn't uncovered anywhere."
@@ -28,10 +37,12 @@ pub fn explain_refusal(refusal: Refusal) -> Text {
     :too_late(number) => "The lab can't have #{number} ready in time."
     :cannot_afford(price) => "The lab wants £{price}, and you don't have it."
   }
+
+  reason + "\n"
 }
 
 pub fn explain_mistake(mistake: Mistake) -> Text {
-  match mistake {
+  reason: Text = match mistake {
     :unknown_order(word) => "\"{word}\" isn't an order. Try \"help\"."
     :needs_spot(verb) => "Say where, as in \"{verb} a\"."
     :not_a_spot(word) => "\"{word}\" isn't a spot. They're A to F, and a comma goes between orders."
@@ -40,4 +51,6 @@ pub fn explain_mistake(mistake: Mistake) -> Text {
     :not_a_number(word) => "\"{word}\" isn't the number of a find."
     :takes_nothing(verb) => "Nothing goes after \"{verb}\"."
   }
+
+  reason + " Nothing was done.\n"
 }
