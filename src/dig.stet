@@ -1,6 +1,8 @@
 // The excavation: what's left in the ground, what has been saved, and the time and money used.
 // The site is private, so the rest of the game gets only faces, labels and records, until the final
 // report asks for the truth.
+part lab
+
 import ./finds { Find, FindKind }
 import ./records { Drawing, LabResult, Records, allows }
 import ./site { Extent, Layer, Patch, Site, Spot }
@@ -8,8 +10,6 @@ import ./site { Extent, Layer, Patch, Site, Spot }
 pub const days = 30
 pub const diggers = 3
 pub const grant = 300
-pub const lab_days = 4
-pub const last_due_day = days + 1
 
 // A shift is one digger's day.
 const all_shifts = days * diggers
@@ -25,23 +25,6 @@ data Bag {
 
 // All that's known of a bagged find without the lab.
 pub data Label { layer: Layer, spot: Spot, kind: FindKind }
-
-// A sample waits its turn at the lab, unless it's rushed.
-pub table Service | price_factor: Int {
-  standard        | 1
-  rush            | 2
-}
-
-pub fn Service.price(self, kind: FindKind) -> Int { @price_factor * kind.price }
-
-// A sample that has been paid for. This says nothing of its result.
-pub data Sample { find_number: Int, service: Service, price: Int, due_day: Int }
-
-// The cheapest order that would date a find in time, and its price.
-pub type Offer = date(price: Int) | rush(price: Int) | too_late
-
-// What paying for a find gets.
-pub type Receipt = dated(LabResult) | sent(Sample)
 
 // All that can be seen of the top layer at a spot.
 pub data Face { layer: Layer, extent: Extent, glimpses: List<FindKind> }
@@ -169,22 +152,6 @@ pub type Dig {
 
 spec fn extends<T: Exact>(now: [T], before: [T]) -> Bool {
   now.size >= before.size and identical(now[..before.size], before)
-}
-
-spec fn is_fair(sample: Sample, kind: FindKind) -> Bool {
-  kind.is_sample
-    and sample.price == (if sample.service == :rush { 2 * kind.price } else { kind.price })
-    and sample.due_day <= 31
-}
-
-pub spec fn has_result(records: Records, sample: Sample) -> Bool {
-  any dated in records.results { dated.find_number == sample.find_number }
-}
-
-pub spec fn has_all_that_is_due(dig: Dig) -> Bool {
-  every sample in dig.sent {
-    sample.due_day > dig.day() or has_result(dig.records, sample)
-  }
 }
 
 spec fn is_true_of(drawing: Drawing, site: Site) -> Bool {
@@ -402,150 +369,6 @@ pub fn Dig.sieve(edit self, spot: Spot) -> Size {
 
   @shifts_used += 1
   patch.finds.size
-}
-
-fn lab_result(find_number: Int, bag: Bag) -> LabResult {
-  LabResult {
-    find_number,
-    layer_number: bag.layer.number,
-    kind: bag.find.kind,
-    dating: bag.find.dating,
-  }
-}
-
-// The sample with this number, if it has been sent and its result hasn't come.
-pub fn Dig.at_lab(self, find_number: Int) -> Sample? {
-  if @records.result_for(find_number) is not none { return none }
-  @sent.first_where(sample => sample.find_number == find_number)
-}
-
-// The day that the last sample in the queue is due, or 0 if there has been none.
-spec fn queue_end(sent: [Sample]) -> Int {
-  at = sent.find_last_where(sample => sample.service != :rush) else return 0
-  sent[at].due_day
-}
-
-spec fn promised_day(dig: Dig, service: Service) -> Int {
-  if service == :rush { dig.day() + 1 } else { max(dig.day(), queue_end(dig.sent)) + 4 }
-}
-
-// When a sample would be due if it were sent now. This is none if that's too late.
-pub fn Dig.next_due_day(self, service: Service) -> Int? {
-  last_queued = @sent.last_where(sample => sample.service == :standard)
-  due_day = match service {
-    :standard => max(@day(), last_queued?.due_day else @day()) + lab_days
-    :rush => @day() + 1
-  }
-
-  if due_day <= last_due_day { due_day } else { none }
-}
-
-// What the lab would ask for a find of this kind if it were sent next, whatever money is left.
-pub fn Dig.offer(self, kind: FindKind) -> Offer {
-  if not kind.is_sample or @next_due_day(:standard) is not none { return :date(kind.price) }
-  if @next_due_day(:rush) is not none { :rush(Service.rush.price(kind)) } else { :too_late }
-}
-
-// Why the lab wouldn't take a find now.
-pub fn Dig.lab_refusal(self, find_number: Int, service: Service) -> Refusal? {
-  if not 1 <= find_number <= @bags.size { return :no_such_find(find_number) }
-  if @records.result_for(find_number) is not none { return :already_dated(find_number) }
-  if @at_lab(find_number) is not none { return :already_sent(find_number) }
-
-  kind = @bags[find_number - 1].find.kind
-  if service == :rush and not kind.is_sample { return :not_a_sample }
-  if kind.is_sample and @next_due_day(service) is none { return :too_late(find_number) }
-
-  price = service.price(kind)
-  if price > @money { :cannot_afford(price) } else { none }
-}
-
-spec fn Dig.is_unpaid(self, find_number: Int) -> Bool {
-  1 <= find_number <= @bags.size
-    and not @records.results.any(dated => dated.find_number == find_number)
-    and not @sent.any(sample => sample.find_number == find_number)
-}
-
-// Pays to date a find, which takes no digger. A sample goes to the lab. Any other find is dated at
-// once, even after the last day.
-pub fn Dig.date(edit self, find_number: Int, service: Service = :standard) -> Receipt {
-  // Any bagged find can be paid for once, by a player who has the price, unless it's too late.
-  claim succeeds
-    == ((old self).is_unpaid(find_number)
-      and (if @bags[find_number - 1].find.kind.is_sample {
-        promised_day(old self, service) <= 31
-      } else {
-        service == :standard
-      })
-      and service.price(@bags[find_number - 1].find.kind) <= old @money)
-  claim if fails { identical(self, old self) }
-
-  // The lab wants just the price that's on offer, and "too late" is true.
-  claim if (old self).is_unpaid(find_number) {
-    match ((old self).offer(@bags[find_number - 1].find.kind), service) {
-      (:date(price), :standard) | (:rush(price), :rush) => if price <= old @money {
-        succeeds and @money == old @money - price
-      } else {
-        fails Refusal.cannot_afford(wanted) and wanted == price
-      }
-      (:rush(_), :standard) | (:too_late, _) => fails Refusal.too_late(_)
-      (:date(_), :rush) => true
-    }
-  }
-
-  // What's paid for goes into the records or to the lab, and nothing else does.
-  claim if succeeds {
-    match result {
-      :dated(dated) => dated.find_number == find_number
-        and @records.results == old @records.results + [dated]
-        and @sent == old @sent
-      :sent(sample) => sample.find_number == find_number
-        and @records.results == old @records.results
-        and @sent == old @sent + [sample]
-        and sample.service == service
-        and sample.due_day == promised_day(old self, service)
-    }
-  }
-
-  claim @records.drawings == old @records.drawings and @bags == old @bags
-  claim @left == old @left and @shifts_used == old @shifts_used and identical(@sieved, old @sieved)
-
-  if @lab_refusal(find_number, service) is some(refusal) { fail refusal }
-  bag = @bags[find_number - 1]
-  price = service.price(bag.find.kind)
-  if bag.find.kind.is_sample {
-    due_day = @next_due_day(service) else panic("a late sample is refused")
-    sample = Sample { find_number, service, price, due_day }
-    @money -= price
-    @sent.push(sample)
-    :sent(sample)
-  } else {
-    dated = lab_result(find_number, bag)
-    @money -= price
-    @records.results.push(dated)
-    :dated(dated)
-  }
-}
-
-// Puts the next result that's due into the records. They come by due day, and then as sent.
-pub fn Dig.collect_result(edit self) -> LabResult? {
-  claim (result is none) == has_all_that_is_due(old self)
-  claim match result {
-    some(dated) => @records.results == old @records.results + [dated]
-    none => identical(self, old self)
-  }
-
-  // A result costs no more money or time.
-  claim identical(self, Dig { ..old self, records: @records })
-  claim @records.drawings == old @records.drawings
-
-  waiting = @sent.filter(sample => @records.result_for(sample.find_number) is none)
-  next = try waiting.min_by(sample => sample.due_day)
-  if next.due_day > @day() { return none }
-
-  dated = lab_result(next.find_number, @bags[next.find_number - 1])
-  @records.results.push(dated)
-  dated
 }
 
 // Sends home any diggers who have no job today.
