@@ -13,8 +13,7 @@ type Style =
 
 // Rushes a sample only if the queue is too slow. Returns whether the lab took the find.
 fn pay_for(edit dig: Dig, number: Int) -> Bool {
-  service =
-    Service.all.first_where(offer => dig.lab_refusal(number, offer) is none) else return false
+  service = Service.all.first_where(each => dig.lab_would_take(number, each)) else return false
   _ = dig.date(number, service)
   true
 }

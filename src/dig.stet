@@ -84,7 +84,7 @@ pub type Dig {
   // The lab never works on two queued samples at once, and none overtakes another.
   claim every later in 0..@sent.size {
     every earlier in 0..later {
-      if @sent[earlier].service == :standard and @sent[later].service == :standard {
+      if @sent[earlier].service == :date and @sent[later].service == :date {
         @sent[earlier].due_day + 4 <= @sent[later].due_day
       }
     }

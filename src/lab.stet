@@ -5,9 +5,10 @@ part of dig
 pub const lab_days = 4
 pub const last_due_day = days + 1
 
-// A sample waits its turn at the lab, unless it's rushed.
+// The two ways to pay for a find, named as the player types them. A sample waits its turn at the
+// lab, unless it's rushed.
 pub table Service | price_factor: Int {
-  standard        | 1
+  date            | 1
   rush            | 2
 }
 
@@ -16,8 +17,12 @@ pub fn Service.price(self, kind: FindKind) -> Int { @price_factor * kind.price }
 // A sample that has been paid for. This says nothing of its result.
 pub data Sample { find_number: Int, service: Service, price: Int, due_day: Int }
 
-// The cheapest order that would date a find in time, and its price.
-pub type Offer = date(price: Int) | rush(price: Int) | too_late
+// The lab's terms for a find, if it were sent next.
+pub data Offer {
+  service: Service,
+  price: Int,
+  due_day: Int?,  // none for a coin or a pot, which is dated at once
+}
 
 // What paying for a find gets.
 pub type Receipt = dated(LabResult) | sent(Sample)
@@ -65,33 +70,43 @@ spec fn promised_day(dig: Dig, service: Service) -> Int {
 
 // When a sample would be due if it were sent now. This is none if that's too late.
 pub fn Dig.next_due_day(self, service: Service) -> Int? {
-  last_queued = @sent.last_where(sample => sample.service == :standard)
+  last_queued = @sent.last_where(sample => sample.service == :date)
   due_day = match service {
-    :standard => max(@day(), last_queued?.due_day else @day()) + lab_days
+    :date => max(@day(), last_queued?.due_day else @day()) + lab_days
     :rush => @day() + 1
   }
 
   if due_day <= last_due_day { due_day } else { none }
 }
 
-// What the lab would ask for a find of this kind if it were sent next, whatever money is left.
-pub fn Dig.offer(self, kind: FindKind) -> Offer {
-  if not kind.is_sample or @next_due_day(:standard) is not none { return :date(kind.price) }
-  if @next_due_day(:rush) is not none { :rush(Service.rush.price(kind)) } else { :too_late }
+// The lab's terms for a find of this kind, whatever money is left. This is none if it's too late.
+fn Dig.offer(self, kind: FindKind, service: Service) -> Offer? {
+  due_day: Int? = if kind.is_sample { try @next_due_day(service) } else { none }
+  Offer { service, price: service.price(kind), due_day }
 }
 
-// Why the lab wouldn't take a find now.
-pub fn Dig.lab_refusal(self, find_number: Int, service: Service) -> Refusal? {
-  if not 1 <= find_number <= @bags.size { return :no_such_find(find_number) }
-  if @records.result_for(find_number) is not none { return :already_dated(find_number) }
-  if @at_lab(find_number) is not none { return :already_sent(find_number) }
+// The offer that the player is shown. This is none if even a rush is too late.
+pub fn Dig.cheapest_offer(self, kind: FindKind) -> Offer? {
+  @offer(kind, :date) else @offer(kind, :rush)
+}
+
+// The terms on which the lab would take a find now. It fails with the first refusal that applies.
+fn Dig.ask_lab(self, find_number: Int, service: Service) -> Offer {
+  if not 1 <= find_number <= @bags.size { fail Refusal.no_such_find(find_number) }
+  if @records.result_for(find_number) is not none { fail Refusal.already_dated(find_number) }
+  if @at_lab(find_number) is not none { fail Refusal.already_sent(find_number) }
 
   kind = @bags[find_number - 1].find.kind
-  if service == :rush and not kind.is_sample { return :not_a_sample }
-  if kind.is_sample and @next_due_day(service) is none { return :too_late(find_number) }
+  if service == :rush and not kind.is_sample { fail Refusal.not_a_sample }
 
-  price = service.price(kind)
-  if price > @money { :cannot_afford(price) } else { none }
+  offer = @offer(kind, service) else fail Refusal.too_late(find_number)
+  if offer.price > @money { fail Refusal.cannot_afford(offer.price) }
+  offer
+}
+
+pub fn Dig.lab_would_take(self, find_number: Int, service: Service) -> Bool {
+  _ = @ask_lab(find_number, service) catch _ { return false }
+  true
 }
 
 spec fn Dig.is_unpaid(self, find_number: Int) -> Bool {
@@ -102,28 +117,28 @@ spec fn Dig.is_unpaid(self, find_number: Int) -> Bool {
 
 // Pays to date a find, which takes no digger. A sample goes to the lab. Any other find is dated at
 // once, even after the last day.
-pub fn Dig.date(edit self, find_number: Int, service: Service = :standard) -> Receipt {
+pub fn Dig.date(edit self, find_number: Int, service: Service = :date) -> Receipt {
   // Any bagged find can be paid for once, by a player who has the price, unless it's too late.
   claim succeeds
     == ((old self).is_unpaid(find_number)
       and (if @bags[find_number - 1].find.kind.is_sample {
         promised_day(old self, service) <= 31
       } else {
-        service == :standard
+        service == :date
       })
       and service.price(@bags[find_number - 1].find.kind) <= old @money)
   claim if fails { identical(self, old self) }
 
   // The lab wants just the price that's on offer, and "too late" is true.
   claim if (old self).is_unpaid(find_number) {
-    match ((old self).offer(@bags[find_number - 1].find.kind), service) {
-      (:date(price), :standard) | (:rush(price), :rush) => if price <= old @money {
-        succeeds and @money == old @money - price
+    match (old self).cheapest_offer(@bags[find_number - 1].find.kind) {
+      some(offer) if offer.service == service => if offer.price <= old @money {
+        succeeds and @money == old @money - offer.price
       } else {
-        fails Refusal.cannot_afford(wanted) and wanted == price
+        fails Refusal.cannot_afford(wanted) and wanted == offer.price
       }
-      (:rush(_), :standard) | (:too_late, _) => fails Refusal.too_late(_)
-      (:date(_), :rush) => true
+      some(_) => service == :rush or fails Refusal.too_late(_)
+      none => fails Refusal.too_late(_)
     }
   }
 
@@ -144,18 +159,15 @@ pub fn Dig.date(edit self, find_number: Int, service: Service = :standard) -> Re
   claim @records.drawings == old @records.drawings and @bags == old @bags
   claim @left == old @left and @shifts_used == old @shifts_used and identical(@sieved, old @sieved)
 
-  if @lab_refusal(find_number, service) is some(refusal) { fail refusal }
-  bag = @bags[find_number - 1]
-  price = service.price(bag.find.kind)
-  if bag.find.kind.is_sample {
-    due_day = @next_due_day(service) else panic("a late sample is refused")
-    sample = Sample { find_number, service, price, due_day }
-    @money -= price
+  offer = @ask_lab(find_number, service)
+  if offer.due_day is some(due_day) {
+    sample = Sample { find_number, service, price: offer.price, due_day }
+    @money -= offer.price
     @sent.push(sample)
     :sent(sample)
   } else {
-    dated = lab_result(find_number, bag)
-    @money -= price
+    dated = lab_result(find_number, @bags[find_number - 1])
+    @money -= offer.price
     @records.results.push(dated)
     :dated(dated)
   }

@@ -66,7 +66,7 @@ test "a sample may be due on day 31, and no later" {
 test "rushed samples cost double, come tomorrow, and leave the queue as it was" {
   var dig = Dig(grainy_site())
   _ = dig.sieve(:d)
-  for at, service in [Service.rush, :standard, :rush, :standard] { _ = dig.date(at + 1, service) }
+  for at, service in [Service.rush, :date, :rush, :date] { _ = dig.date(at + 1, service) }
   expect dig.sent.map(sample => (sample.price, sample.due_day))
     == [(100, 2), (50, 5), (100, 2), (50, 9)]
   expect dig.date(5, :rush) fails :cannot_afford(100)

@@ -5,19 +5,20 @@ import ./finds { FindKind }
 import ./records { LabResult }
 import ./score
 
-pub fn price_tag(offer: Offer) -> Text {
-  match offer {
-    :date(price) => "£{price}"
-    :rush(price) => "£{price} to rush"
-    :too_late => "too late"
-  }
+// What the list of finds says of one that hasn't been paid for.
+fn price_tag(offer: Offer?) -> Text {
+  if offer is some(terms) { "£{terms.price} to {terms.service.name}" } else { "too late" }
+}
+
+// What a sieve says, which takes "date" for granted.
+pub fn short_price_tag(offer: Offer?) -> Text {
+  if offer is some(terms) and terms.service == :date { "£{terms.price}" } else { price_tag(offer) }
 }
 
 // What the list of finds says in place of a date.
 fn prospect(dig: Dig, find_number: Int, kind: FindKind) -> Text {
   if dig.at_lab(find_number) is some(sample) { return "due on day {sample.due_day}" }
-  offer = dig.offer(kind)
-  if offer is :date(_) { "{price_tag(offer)} to date" } else { price_tag(offer) }
+  price_tag(dig.cheapest_offer(kind))
 }
 
 pub fn find_list(dig: Dig) -> Text {
@@ -43,12 +44,12 @@ pub fn find_list(dig: Dig) -> Text {
 pub fn reminder(dig: Dig) -> Text {
   var numbers = List<Text>()
   for at, label in dig.labels() {
-    is_accepted = Service.all.any(service => dig.lab_refusal(at + 1, service) is none)
+    is_accepted = Service.all.any(service => dig.lab_would_take(at + 1, service))
     if label.kind.is_sample and is_accepted { numbers.push("#{at + 1}") }
   }
 
   if numbers.is_empty() { return "" }
-  outlook = match dig.next_due_day(:standard) {
+  outlook = match dig.next_due_day(:date) {
     some(day) => "The next would be due on day {day}."
     none => "Only \"rush\" is in time."
   }

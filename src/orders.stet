@@ -1,4 +1,5 @@
 // Reads a line of orders, such as "draw a, remove 106 b, date 3".
+import ./dig { Service }
 import ./site { Spot }
 import ./steps { Job, Step }
 
@@ -91,11 +92,11 @@ fn parse_clause(verb: Str, arguments: [Str]) -> List<Order> {
   if plain_order(verb) is some(order) {
     if not arguments.is_empty() { fail Mistake.takes_nothing(verb) }
     orders.push(order)
-  } else if verb == "date" or verb == "rush" {
+  } else if Service.from_name(verb) is some(service) {
     if arguments.is_empty() { fail Mistake.needs_find(verb) }
     for word in arguments {
       number = word.trim_prefix("#").to_int() else fail Mistake.not_a_number(word)
-      orders.push(:step(if verb == "rush" { :rush(number) } else { :date(number) }))
+      orders.push(:step(:pay(service, number)))
     }
   } else {
     jobs = jobs_named(verb) else fail Mistake.unknown_order(verb)

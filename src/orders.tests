@@ -5,9 +5,9 @@ expect parse("  REMOVE A\tf ") == as_orders([:work(:remove, :a), :work(:remove, 
 expect parse("d d") == as_orders([:work(:draw, :d)])
 
 expect parse("sieve c,date 2 #10, next")
-  == as_orders([:work(:sieve, :c), :date(2), :date(10), :next])
+  == as_orders([:work(:sieve, :c), :pay(:date, 2), :pay(:date, 10), :next])
 
-expect parse("RUSH 2 #10, date 3") == as_orders([:rush(2), :rush(10), :date(3)])
+expect parse("RUSH 2 #10, date 3") == as_orders([:pay(:rush, 2), :pay(:rush, 10), :pay(:date, 3)])
 expect parse(" , ") == []
 expect parse("l, report, ?, quit") == [:step(:look), :step(:notes), :step(:help), :finish]
 
@@ -22,7 +22,7 @@ test "a layer's number can stand in place of a spot, and takes its jobs one at a
   expect parse("r 107 c 106")
     == [:work_on_layer(:remove, 107), :step(:work(:remove, :c)), :work_on_layer(:remove, 106)]
   expect parse("dsr 106 c") == parse("d 106, s 106, r 106, dsr c")
-  expect parse("date 106") == as_orders([:date(106)])
+  expect parse("date 106") == as_orders([:pay(:date, 106)])
 }
 
 test "a layer's number is three digits, from 100 to 999" {

@@ -1,7 +1,7 @@
 // Does one step of work, and says what came of it.
 import ./dig { Dig, Service, has_all_that_is_due }
 import ./help
-import ./lab_wording { announce, find_list, price_tag }
+import ./lab_wording { announce, find_list, short_price_tag }
 import ./picture
 import ./report
 import ./score
@@ -14,7 +14,14 @@ pub table Job | letter: Char {
 }
 
 // One piece of work, which is done or refused as a whole.
-pub type Step = work(Job, Spot) | date(Int) | rush(Int) | next | look | finds | notes | help
+pub type Step =
+  | work(Job, Spot)
+  | pay(Service, find_number: Int)
+  | next
+  | look
+  | finds
+  | notes
+  | help
 
 fn draw(edit dig: Dig, spot: Spot) -> Text {
   spots = dig.draw(spot)
@@ -29,7 +36,7 @@ fn sieve(edit dig: Dig, spot: Spot) -> Text {
   found = List.filled_by(count, offset => {
     at = labels.size - count + offset
     kind = labels[at].kind
-    "#{at + 1} {kind.name} ({price_tag(dig.offer(kind))})"
+    "#{at + 1} {kind.name} ({short_price_tag(dig.cheapest_offer(kind))})"
   })
 
   haul = if count == 0 { "nothing" } else { found.join(", ") }
@@ -90,8 +97,7 @@ pub fn carry_out(edit dig: Dig, step: Step) -> Text {
     :work(:draw, spot) => draw(edit dig, spot)
     :work(:sieve, spot) => sieve(edit dig, spot)
     :work(:remove, spot) => remove(edit dig, spot)
-    :date(find_number) => date(edit dig, find_number, :standard)
-    :rush(find_number) => date(edit dig, find_number, :rush)
+    :pay(service, find_number) => date(edit dig, find_number, service)
     :next => {
       dig.end_day()
       "The diggers go home.\n"
