@@ -1,5 +1,5 @@
 // Plays whole games in a few styles, to check that good digging pays and that no style gets it all.
-import ./dig { Dig, Service }
+import ./dig { Dig, Label, Service }
 import ./finds { Dating, Find }
 import ./fixtures { wait_for_lab }
 import ./past
@@ -18,15 +18,22 @@ fn pay_for(edit dig: Dig, number: Int) -> Bool {
   true
 }
 
+// Whether a find of the same kind and layer has been paid for.
+fn has_like(dig: Dig, label: Label) -> Bool {
+  paid =
+    dig.records.results.map(dated => dated.find_number) + dig.sent.map(sample => sample.find_number)
+  paid.any(
+    number => dig.label(number).layer == label.layer and dig.label(number).kind == label.kind
+  )
+}
+
 // Pays for as many finds as the lab will take, dearest first. Until the dig is over, that's only
 // samples, since coins and pottery can wait.
 fn pay(edit dig: Dig, style: Style) {
-  labels = dig.labels()
-  numbers = List.filled_by(labels.size, at => at + 1)
-  for number in numbers.sorted_by(number => -labels[number - 1].kind.price) {
-    if not labels[number - 1].kind.is_sample and not dig.is_over() { continue }
-    if style == :thinker and has_like(dig, number) { continue }
-    _ = pay_for(edit dig, number)
+  for label in dig.labels().sorted_by(label => -label.kind.price) {
+    if not label.kind.is_sample and not dig.is_over() { continue }
+    if style == :thinker and has_like(dig, label) { continue }
+    _ = pay_for(edit dig, label.number)
   }
 }
 
@@ -71,17 +78,6 @@ fn play(seed: Int, style: Style) -> Dig {
   wait_for_lab(edit dig)
   pay(edit dig, style)
   dig
-}
-
-// Whether a find of the same kind and layer has been paid for.
-fn has_like(dig: Dig, find_number: Int) -> Bool {
-  labels = dig.labels()
-  label = labels[find_number - 1]
-  paid =
-    dig.records.results.map(dated => dated.find_number) + dig.sent.map(sample => sample.find_number)
-  paid.any(
-    number => labels[number - 1].layer == label.layer and labels[number - 1].kind == label.kind
-  )
 }
 
 // The mean share of the perfect score, as a percentage.

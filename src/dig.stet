@@ -16,6 +16,7 @@ const all_shifts = days * diggers
 
 // A find that has been sieved out. Finds are numbered from 1, in the order they were bagged.
 data Bag {
+  number: Int,
   layer: Layer,
   spot: Spot,
   level: Size,
@@ -24,7 +25,13 @@ data Bag {
 }
 
 // All that's known of a bagged find without the lab.
-pub data Label { layer: Layer, spot: Spot, kind: FindKind }
+pub data Label { number: Int, layer: Layer, spot: Spot, kind: FindKind }
+
+pub fn Label.name(self) -> Text { "#{@number} {@kind.name}" }
+
+fn Bag.label(self) -> Label {
+  Label { number: @number, layer: @layer, spot: @spot, kind: @find.kind }
+}
 
 // All that can be seen of the top layer at a spot.
 pub data Face { layer: Layer, extent: Extent, glimpses: List<FindKind> }
@@ -77,8 +84,7 @@ pub type Dig {
 
   // Only a bagged sample goes to the lab, at its price or double, and it's due by day 31.
   claim every sample in @sent {
-    1 <= sample.find_number <= @bags.size
-      and is_fair(sample, @bags[sample.find_number - 1].find.kind)
+    numbered(@bags, sample.find_number) is some(bag) and is_fair(sample, bag.find.kind)
   }
 
   // The lab never works on two queued samples at once, and none overtakes another.
@@ -105,6 +111,9 @@ pub type Dig {
     @site.years.has(bag.layer.number) and bag.find.fits(@site.years[bag.layer.number])
   }
   claim allows(@records, @site.years)
+
+  // Finds are numbered from 1, with no gaps.
+  claim every at, bag in @bags { bag.number == at + 1 }
 
   // Each bag holds a find of its own, so none is bagged twice.
   claim @bags.all_distinct(bag => (bag.spot, bag.level, bag.position))
@@ -146,9 +155,11 @@ pub type Dig {
     }
   }
   claim every dated in @records.results {
-    1 <= dated.find_number <= @bags.size
-      and dated == lab_result(dated.find_number, @bags[dated.find_number - 1])
+    numbered(@bags, dated.find_number) is some(bag) and dated == lab_result(bag)
   }
+
+// The claims' own way to look up a find.
+spec fn numbered(bags: [Bag], find_number: Int) -> Bag? { bags.get(find_number - 1) }
 
 spec fn extends<T: Exact>(now: [T], before: [T]) -> Bool {
   now.size >= before.size and identical(now[..before.size], before)
@@ -224,10 +235,18 @@ pub fn Dig.face(self, spot: Spot) -> Face? {
   }
 }
 
-// The label of find #1 comes first.
-pub fn Dig.labels(self) -> List<Label> {
-  @bags.map(bag => Label { layer: bag.layer, spot: bag.spot, kind: bag.find.kind })
+fn Dig.has_find(self, find_number: Int) -> Bool { 1 <= find_number <= @bags.size }
+
+fn Dig.bag(self, find_number: Int) -> read Bag {
+  require @has_find(find_number)
+  claim result.number == find_number
+
+  @bags[find_number - 1]
 }
+
+pub fn Dig.label(self, find_number: Int) -> Label { @bag(find_number).label() }
+
+pub fn Dig.labels(self) -> List<Label> { @bags.map(bag => bag.label()) }
 
 pub fn Dig.truth(self) -> Truth {
   claim identical(result.site, @site)
@@ -334,8 +353,8 @@ pub fn Dig.draw(edit self, spot: Spot) -> List<Spot> {
   spots
 }
 
-// Bags the finds in the top layer at a spot, and returns how many there were.
-pub fn Dig.sieve(edit self, spot: Spot) -> Size {
+// Bags the finds in the top layer at a spot, and returns their labels.
+pub fn Dig.sieve(edit self, spot: Spot) -> List<Label> {
   claim fails == ((old self).is_over() or @top(spot) is none or (old self).is_top_sieved(spot))
   claim if fails { identical(self, old self) } else { @shifts_used == old @shifts_used + 1 }
   claim @left == old @left and @records == old @records and @sent == old @sent
@@ -343,8 +362,8 @@ pub fn Dig.sieve(edit self, spot: Spot) -> Size {
   // It bags all the finds there, even those that don't show, and marks that one patch as sieved.
   claim if succeeds {
     @top(spot) is some(patch)
-      and result == patch.finds.size
-      and @bags.size == (old @bags).size + result
+      and result.size == patch.finds.size
+      and @bags.size == (old @bags).size + result.size
       and every at, find in patch.finds { @bags[(old @bags).size + at].find == find }
   }
 
@@ -358,17 +377,21 @@ pub fn Dig.sieve(edit self, spot: Spot) -> Size {
   if @is_top_sieved(spot) { fail Refusal.already_sieved(spot) }
 
   level = @top_level(spot)
-  @sieved.add((spot, level))
-  @bags.append(List.filled_by(patch.finds.size, position => Bag {
+  first_number = @bags.size + 1
+  bags = List.filled_by(patch.finds.size, position => Bag {
+    number: first_number + position,
     layer: patch.layer,
     spot,
     level,
     position,
     find: patch.finds[position],
-  }))
+  })
 
+  labels = bags.map(bag => bag.label())
+  @sieved.add((spot, level))
+  @bags.append(bags)
   @shifts_used += 1
-  patch.finds.size
+  labels
 }
 
 // Sends home any diggers who have no job today.

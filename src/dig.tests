@@ -22,10 +22,10 @@ test "one drawing covers a layer wherever it's uncovered, and nowhere else" {
 
 test "a sieve bags each find once" {
   var dig = Dig(small_site())
-  expect dig.sieve(:b) == 1
+  expect dig.sieve(:b).map(label => label.name()) == ["#1 grain"]
   expect dig.sieve(:b) fails :already_sieved(:b)
   _ = dig.remove(:b)
-  expect dig.sieve(:b) == 0
+  expect dig.sieve(:b).is_empty()
   expect dig.bags.map(bag => bag.find.kind) == [:grain]
 }
 

@@ -43,9 +43,9 @@ pub spec fn has_all_that_is_due(dig: Dig) -> Bool {
   }
 }
 
-fn lab_result(find_number: Int, bag: Bag) -> LabResult {
+fn lab_result(bag: Bag) -> LabResult {
   LabResult {
-    find_number,
+    find_number: bag.number,
     layer_number: bag.layer.number,
     kind: bag.find.kind,
     dating: bag.find.dating,
@@ -92,11 +92,11 @@ pub fn Dig.cheapest_offer(self, kind: FindKind) -> Offer? {
 
 // The terms on which the lab would take a find now. It fails with the first refusal that applies.
 fn Dig.ask_lab(self, find_number: Int, service: Service) -> Offer {
-  if not 1 <= find_number <= @bags.size { fail Refusal.no_such_find(find_number) }
+  if not @has_find(find_number) { fail Refusal.no_such_find(find_number) }
   if @records.result_for(find_number) is not none { fail Refusal.already_dated(find_number) }
   if @at_lab(find_number) is not none { fail Refusal.already_sent(find_number) }
 
-  kind = @bags[find_number - 1].find.kind
+  kind = @bag(find_number).find.kind
   if service == :rush and not kind.is_sample { fail Refusal.not_a_sample }
 
   offer = @offer(kind, service) else fail Refusal.too_late(find_number)
@@ -109,10 +109,11 @@ pub fn Dig.lab_would_take(self, find_number: Int, service: Service) -> Bool {
   true
 }
 
-spec fn Dig.is_unpaid(self, find_number: Int) -> Bool {
-  1 <= find_number <= @bags.size
-    and not @records.results.any(dated => dated.find_number == find_number)
-    and not @sent.any(sample => sample.find_number == find_number)
+// The kind of a find that has been bagged, and not yet paid for. This is none for any other number.
+spec fn Dig.unpaid_kind(self, find_number: Int) -> FindKind? {
+  is_paid = @records.results.any(dated => dated.find_number == find_number)
+    or @sent.any(sample => sample.find_number == find_number)
+  if is_paid { none } else { numbered(@bags, find_number)?.find.kind }
 }
 
 // Pays to date a find, which takes no digger. A sample goes to the lab. Any other find is dated at
@@ -120,18 +121,14 @@ spec fn Dig.is_unpaid(self, find_number: Int) -> Bool {
 pub fn Dig.date(edit self, find_number: Int, service: Service = :date) -> Receipt {
   // Any bagged find can be paid for once, by a player who has the price, unless it's too late.
   claim succeeds
-    == ((old self).is_unpaid(find_number)
-      and (if @bags[find_number - 1].find.kind.is_sample {
-        promised_day(old self, service) <= 31
-      } else {
-        service == :date
-      })
-      and service.price(@bags[find_number - 1].find.kind) <= old @money)
+    == ((old self).unpaid_kind(find_number) is some(kind)
+      and (if kind.is_sample { promised_day(old self, service) <= 31 } else { service == :date })
+      and service.price(kind) <= old @money)
   claim if fails { identical(self, old self) }
 
   // The lab wants just the price that's on offer, and "too late" is true.
-  claim if (old self).is_unpaid(find_number) {
-    match (old self).cheapest_offer(@bags[find_number - 1].find.kind) {
+  claim if (old self).unpaid_kind(find_number) is some(kind) {
+    match (old self).cheapest_offer(kind) {
       some(offer) if offer.service == service => if offer.price <= old @money {
         succeeds and @money == old @money - offer.price
       } else {
@@ -166,7 +163,7 @@ pub fn Dig.date(edit self, find_number: Int, service: Service = :date) -> Receip
     @sent.push(sample)
     :sent(sample)
   } else {
-    dated = lab_result(find_number, @bags[find_number - 1])
+    dated = lab_result(@bag(find_number))
     @money -= offer.price
     @records.results.push(dated)
     :dated(dated)
@@ -189,7 +186,7 @@ pub fn Dig.collect_result(edit self) -> LabResult? {
   next = try waiting.min_by(sample => sample.due_day)
   if next.due_day > @day() { return none }
 
-  dated = lab_result(next.find_number, @bags[next.find_number - 1])
+  dated = lab_result(@bag(next.find_number))
   @records.results.push(dated)
   dated
 }

@@ -1,7 +1,6 @@
 // Words what the player is told of finds and the lab: prices, results and the reminder.
 import unicode
-import ./dig { Dig, Offer, Service }
-import ./finds { FindKind }
+import ./dig { Dig, Label, Offer, Sample, Service }
 import ./records { LabResult }
 import ./score
 
@@ -11,14 +10,22 @@ fn price_tag(offer: Offer?) -> Text {
 }
 
 // What a sieve says, which takes "date" for granted.
-pub fn short_price_tag(offer: Offer?) -> Text {
+fn short_price_tag(offer: Offer?) -> Text {
   if offer is some(terms) and terms.service == :date { "£{terms.price}" } else { price_tag(offer) }
 }
 
+// The finds that a sieve has just bagged, each with its price.
+pub fn haul(dig: Dig, labels: [Label]) -> Text {
+  if labels.is_empty() { return "nothing" }
+  labels
+    .map(label => "{label.name()} ({short_price_tag(dig.cheapest_offer(label.kind))})")
+    .join(", ")
+}
+
 // What the list of finds says in place of a date.
-fn prospect(dig: Dig, find_number: Int, kind: FindKind) -> Text {
-  if dig.at_lab(find_number) is some(sample) { return "due on day {sample.due_day}" }
-  price_tag(dig.cheapest_offer(kind))
+fn prospect(dig: Dig, label: Label) -> Text {
+  if dig.at_lab(label.number) is some(sample) { return "due on day {sample.due_day}" }
+  price_tag(dig.cheapest_offer(label.kind))
 }
 
 pub fn find_list(dig: Dig) -> Text {
@@ -28,13 +35,13 @@ pub fn find_list(dig: Dig) -> Text {
   }
 
   var rows: List<List<Text>> = [["Find", "From", "What", "Made AD"]]
-  for at, label in labels {
-    (what, made) = match dig.records.result_for(at + 1) {
+  for label in labels {
+    (what, made) = match dig.records.result_for(label.number) {
       some(dated) => (dated.dating.name, "{dated.dating.earliest} to {dated.dating.latest}")
-      none => (Text(label.kind.name), prospect(dig, at + 1, label.kind))
+      none => (Text(label.kind.name), prospect(dig, label))
     }
 
-    rows.push(["#{at + 1}", "{label.layer.name()} at {label.spot.letter}", what, made])
+    rows.push(["#{label.number}", "{label.layer.name()} at {label.spot.letter}", what, made])
   }
 
   unicode.format_table(rows, [:right])
@@ -43,9 +50,9 @@ pub fn find_list(dig: Dig) -> Text {
 // Lists the samples that the lab would take now, if there are any.
 pub fn reminder(dig: Dig) -> Text {
   var numbers = List<Text>()
-  for at, label in dig.labels() {
-    is_accepted = Service.all.any(service => dig.lab_would_take(at + 1, service))
-    if label.kind.is_sample and is_accepted { numbers.push("#{at + 1}") }
+  for label in dig.labels() {
+    is_accepted = Service.all.any(service => dig.lab_would_take(label.number, service))
+    if label.kind.is_sample and is_accepted { numbers.push("#{label.number}") }
   }
 
   if numbers.is_empty() { return "" }
@@ -57,11 +64,17 @@ pub fn reminder(dig: Dig) -> Text {
   "Samples to send: {numbers.join(", ")}. {outlook}\n"
 }
 
+// Words the sending of a sample.
+pub fn confirm(dig: Dig, sample: Sample) -> Text {
+  name = dig.label(sample.find_number).name()
+  "{name} goes to the lab for £{sample.price}. It's due on day {sample.due_day}.\n"
+}
+
 // Words the result that has just gone into the records.
 pub fn announce(dig: Dig, dated: LabResult) -> Text {
   claim result.ends_with(" Score: {score.total(dig.records)}.\n")
 
-  layer = dig.labels()[dated.find_number - 1].layer
+  layer = dig.label(dated.find_number).layer
   made = "AD {dated.dating.earliest} to {dated.dating.latest}"
   points = score.total(dig.records)
   "#{dated.find_number}, from {layer.name()}: {dated.dating.name}, {made}. Score: {points}.\n"

@@ -1,7 +1,7 @@
 // Does one step of work, and says what came of it.
 import ./dig { Dig, Service, has_all_that_is_due }
 import ./help
-import ./lab_wording { announce, find_list, short_price_tag }
+import ./lab_wording { announce, confirm, find_list, haul }
 import ./picture
 import ./report
 import ./score
@@ -30,17 +30,9 @@ fn draw(edit dig: Dig, spot: Spot) -> Text {
 }
 
 fn sieve(edit dig: Dig, spot: Spot) -> Text {
-  count = dig.sieve(spot)
+  labels = dig.sieve(spot)
   layer = dig.face(spot)?.layer else panic("it was just sieved")
-  labels = dig.labels()
-  found = List.filled_by(count, offset => {
-    at = labels.size - count + offset
-    kind = labels[at].kind
-    "#{at + 1} {kind.name} ({short_price_tag(dig.cheapest_offer(kind))})"
-  })
-
-  haul = if count == 0 { "nothing" } else { found.join(", ") }
-  "Sieved {layer.name()} at {spot.letter}: {haul}.\n"
+  "Sieved {layer.name()} at {spot.letter}: {haul(dig, labels)}.\n"
 }
 
 fn remove(edit dig: Dig, spot: Spot) -> Text {
@@ -63,10 +55,7 @@ fn date(edit dig: Dig, find_number: Int, service: Service) -> Text {
 
   match dig.date(find_number, service) {
     :dated(dated) => announce(dig, dated)
-    :sent(sample) => {
-      name = "#{find_number} {dig.labels()[find_number - 1].kind.name}"
-      "{name} goes to the lab for £{sample.price}. It's due on day {sample.due_day}.\n"
-    }
+    :sent(sample) => confirm(dig, sample)
   }
 }
 
