@@ -7,6 +7,8 @@ import ./finds { Find, FindKind }
 import ./records { Drawing, LabResult, Records, allows }
 import ./site { Extent, Layer, Patch, Site, Spot }
 
+// The claims write these numbers out as 30, 3 and 300 on purpose. If they used the constants,
+// they'd follow a slip here, and not catch it.
 pub const days = 30
 pub const diggers = 3
 pub const grant = 300
@@ -70,7 +72,8 @@ pub type Dig {
   claim @left.size == Spot.all.size
   claim every at in 0..@left.size { @left[at] <= @site.stacks[at].size }
 
-  // There are thirty days and one grant, and every date was paid for.
+  // There are thirty days and one grant, and every date was paid for. The numbers here and below
+  // are written out on purpose, to check the constants.
   claim 0 <= @shifts_used <= 30 * 3
   claim @money >= 0
   claim @money

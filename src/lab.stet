@@ -2,6 +2,8 @@
 // It's a part of dig.stet, since it has to look inside the bags, which no other module may do.
 part of dig
 
+// The claims and spec functions write these out as 4 and 31 on purpose, and a rush as double and
+// tomorrow. They check the code by saying it a second time, so keep them apart from it.
 pub const lab_days = 4
 pub const last_due_day = days + 1
 

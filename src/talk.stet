@@ -200,7 +200,8 @@ pub fn answer(edit dig: Dig, line: Str) -> Answer {
   // Only the word "next" gives up a day's unused diggers.
   claim before Dig.end_day(_) { says_next(line) }
 
-  // "next" never gives up a whole day that a job on this line has only just brought on.
+  // "next" never gives up a whole day that a job on this line has only just brought on. The 3 is
+  // written out on purpose, to check `diggers`.
   claim before Dig.end_day(now) {
     if now.free_diggers() == 3 and not now.is_over() { jobs_ended_before(now.shifts_used) }
   }
