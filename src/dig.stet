@@ -368,6 +368,7 @@ pub fn Dig.sieve(edit self, spot: Spot) -> List<Label> {
       and result.size == patch.finds.size
       and @bags.size == (old @bags).size + result.size
       and every at, find in patch.finds { @bags[(old @bags).size + at].find == find }
+      and every at, label in result { label == @bags[(old @bags).size + at].label() }
   }
 
   claim if succeeds {
