@@ -1,7 +1,7 @@
 // Plays whole games in a few styles, to check that good digging pays and that no style gets it all.
 import ./dig { Dig, Label, Service }
 import ./finds { Dating, Find }
-import ./fixtures { wait_for_lab }
+import ./testing/fixtures { wait_for_lab }
 import ./past
 import ./score
 import ./site { Event, Layer, Patch, Site, Spot }

@@ -1,4 +1,4 @@
-import ./fixtures { small_site }
+import ./testing/fixtures { small_site }
 
 test "layers come off from the top, down to the bedrock" {
   var dig = Dig(small_site())

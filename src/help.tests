@@ -1,4 +1,4 @@
-import ./fixtures { small_site }
+import ./testing/fixtures { small_site }
 
 test "the opening fits a terminal" {
   expect opening(Dig(small_site()), Int.min_value()).lines().all(line => line.char_count() <= 80)

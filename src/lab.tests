@@ -1,5 +1,5 @@
 import ./dig { Dig, Service, grant }
-import ./fixtures { grainy_site, small_site, wait_for_lab }
+import ./testing/fixtures { grainy_site, small_site, wait_for_lab }
 import ./records { Records }
 
 test "a find that's removed with its layer can't be dated" {

@@ -1,18 +1,9 @@
 // These tests run the real main on a simulated machine.
 import server/scenarios { becomes_true, run_command, start_command }
+import ./testing/transcripts { answers_on_day_4, answers_to, fire_at_b_is_dug, gone_home, idle }
 
+// Inside `scene`, `run_command` plays a game. This has to be here, where `main` can be seen.
 pub fn with_game(scene: fn()) { scenarios.run(main, autostart: false, scene) }
-
-// What a site answers to some lines, without the opening, the pictures or the final report.
-fn answers_to(lines: [Str], site: Int = 7) -> List<Text> {
-  game = run_command("--site {site}", input: "{lines.join("\n")}\n")
-  expect game.exit_code == 0 and game.stderr == ""
-  (_, some(rest)) = game.stdout.cut_text("Your orders?\n") else panic("there's no prompt")
-  (answers, some(_)) = rest.cut_text("\nTHE FINAL REPORT") else panic("there's no report")
-  answers.split_text("\n\n")
-    .filter(paragraph => not paragraph.contains("[A]"))
-    .flat_map(paragraph => paragraph.lines().map(line => Text(line)))
-}
 
 test "the game ends with its report, at \"finish\" or the end of the input" with scenarios {
   with_game(() => {
@@ -124,12 +115,6 @@ test "\"f\" is a spot, and isn't short for \"finds\"" with scenarios {
   })
 }
 
-const fire_at_b_is_dug: List<Text> = [
-  "Drew fire 107 at A, B.",
-  "Sieved fire 107 at B: #1 pottery (£5), #2 grain (£50).",
-  "Removed fire 107 at B. Under it is rubbish 108 *pottery*.",
-]
-
 test "\"next\" is refused after the day's last job, but not on a line of its own" with scenarios {
   with_game(() => {
     expect answers_to(["dsr b, next", "next"])
@@ -169,8 +154,8 @@ test "each \"next\" is refused until somebody works, and the line goes on" with 
 
 test "once a job has ended day 30, \"next\" is told that the time is up" with scenarios {
   with_game(() => {
-    lines = answers_to(["next" + ", next".repeat(28), "dsr b, next, date 2"])
-    expect lines[..29].all(line => line == "The diggers go home.")
+    lines = answers_to([idle(29), "dsr b, next, date 2"])
+    expect lines[..29] == gone_home(29)
     expect lines[29] == "Day 30 of 30. 3 diggers free, £300. Your orders?"
     expect lines[30..] == [
       "Drew fire 107 at A, B.",
@@ -203,31 +188,6 @@ test "a sample that would be late skips the rest of its line" with scenarios {
     ]
   })
 }
-
-// What site 7 answers to some lines that are typed on day 4, with three samples in hand.
-fn answers_on_day_4(lines: [Str]) -> List<Text> {
-  answers = answers_to(["dsr b", "r d, r d, s d", "r e, ds e", lines.join("\n")])
-  start = fire_at_b_is_dug + [
-    "Samples to send: #2. The next would be due on day 6.",
-    "Day 2 of 30. 3 diggers free, £300. Your orders?",
-    "Removed fire 106 at D, undrawn. Under it is floor 128 *pottery*.",
-    "Removed floor 128 at D, undrawn. Under it is fire 107.",
-    "Sieved fire 107 at D: #3 grain (£50).",
-    "Samples to send: #2, #3. The next would be due on day 7.",
-    "Day 3 of 30. 3 diggers free, £300. Your orders?",
-    "Removed fire 106 at E, undrawn. Under it is pit 120 *pottery* *bones*.",
-    "Drew pit 120 at E.",
-    "Sieved pit 120 at E: #4 pottery (£5), #5 bones (£50).",
-    "Samples to send: #2, #3, #5. The next would be due on day 8.",
-    "Day 4 of 30. 3 diggers free, £300. Your orders?",
-  ]
-  expect answers[..start.size] == start
-  copy answers[start.size..]
-}
-
-fn idle(days: Size) -> Text { List.filled(days, "next").join(", ") }
-
-fn gone_home(days: Size) -> List<Text> { List.filled(days, "The diggers go home.") }
 
 test "a sample counts for nothing until its result comes, in the middle of a line" with scenarios {
   with_game(() => {

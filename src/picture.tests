@@ -1,4 +1,4 @@
-import ./fixtures { small_site }
+import ./testing/fixtures { small_site }
 import ./score
 
 test "the trench shows only the top layers, and the finds that can be glimpsed" {

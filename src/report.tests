@@ -1,4 +1,4 @@
-import ./fixtures { small_site, wait_for_lab }
+import ./testing/fixtures { small_site, wait_for_lab }
 import ./site { Spot }
 
 // Records spot B in full, and sieves the rubbish at A.

@@ -1,5 +1,5 @@
 import ./finds { Dating }
-import ./fixtures { small_site, wait_for_lab }
+import ./testing/fixtures { small_site, wait_for_lab }
 
 fn dated_within(width: Int, kind: LayerKind?) -> Entry {
   dating = Dating { name: "", earliest: 100, latest: 100 + width }

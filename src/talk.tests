@@ -1,11 +1,8 @@
-import ./fixtures { grainy_site, small_site }
+import ./testing/fixtures { grainy_site, small_site }
 import ./past
 import ./report
 import ./score
-
-fn say(edit dig: Dig, line: Str) -> List<Text> {
-  answer(edit dig, line).text.lines().map(each => Text(each))
-}
+import ./testing/transcripts { idle, say }
 
 test "each job says what it did" {
   var dig = Dig(small_site())
@@ -59,7 +56,7 @@ test "a refusal stops the line, unless the work was already done" {
 
 test "after the last day, a coin can still be dated, but not a sample" {
   var dig = Dig(small_site())
-  expect say(edit dig, "sieve b, remove a, sieve a, draw a" + ", next".repeat(29)).last()
+  expect say(edit dig, "sieve b, remove a, sieve a, draw a, {idle(29)}").last()
     == "The builders are back. You have £300: \"date\" coins or pottery, then \"finish\"."
   expect say(edit dig, "remove b")[0] == "Your 30 days are up."
   expect say(edit dig, "date 1")[0] == "The lab can't have #1 ready in time."
@@ -97,7 +94,7 @@ test "work that was already done is passed over, and any other refusal skips the
     ("remove d", false),
   )
   var dig = Dig(small_site())
-  _ = say(edit dig, "sieve b, date 1" + ", next".repeat(each(0, 4)))
+  _ = say(edit dig, "sieve b, date 1, {idle(each(0, 4))}")
   _ = say(edit dig, "{refused}, remove b")
   expect dig.face(:b)?.layer.kind == if goes_on { :mosaic } else { :fire }
 }
@@ -143,7 +140,7 @@ test "a layer's number stands for the spots where it's uncovered, or the first f
 
 test "a layer that's gone, buried or unheard of is refused, even after the last day" {
   var dig = Dig(small_site()), text = ""
-  _ = say(edit dig, "remove b c" + ", next".repeat(each(0, 30)))
+  _ = say(edit dig, "remove b c, {idle(each(0, 30))}")
   number = each(104, 103, 170)
   expect obey(edit dig, :work_on_layer(each(Job.all), number), [], edit text) == :halted
   expect text == "Layer {number} isn't uncovered anywhere.\n"

@@ -4,9 +4,9 @@
 //            104  104   fire, AD 350, with grain at B
 //       102  102  102   mosaic, AD 300
 //       103  103        rubbish, AD 250, with a coin and a pot at A
-import ./dig { Dig }
-import ./finds { Dating, Find, FindKind }
-import ./site { Event, Layer, LayerKind, Patch, Site, Spot }
+import ../dig { Dig }
+import ../finds { Dating, Find, FindKind }
+import ../site { Event, Layer, LayerKind, Patch, Site, Spot }
 
 fn find(kind: FindKind, name: Str, earliest: Int, latest: Int) -> Find {
   Find { kind, dating: Dating { name, earliest, latest }, shows: kind != :pottery }
