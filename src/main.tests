@@ -60,117 +60,6 @@ test "a site has to be a number" with scenarios {
   })
 }
 
-test "control characters aren't echoed" with scenarios {
-  with_game(() => {
-    expect not run_command("--site 7", input: "\u{1b}[2J\n").stdout.contains("\u{1b}")
-  })
-}
-
-test "a missing comma before \"d\" destroys nothing" with scenarios {
-  with_game(() => {
-    doubt = `"d" there could be spot D or "draw". Split the order with a comma. Nothing was done.`
-    prompt = "Day 1 of 30. 3 diggers free, £300. Your orders?"
-    lines =
-      answers_to(["r a d b", "S B D B, r b", "r d d d", "d a, r a d e x", "r a d x", "r a, d b"])
-    expect lines[..8] == [doubt, prompt, doubt, prompt, doubt, prompt, doubt, prompt]
-    expect lines[8..] == [
-      "\"x\" isn't a spot. They're A to F, and a comma goes between orders. Nothing was done.",
-      prompt,
-      "Removed fire 107 at A, undrawn. Under it is rubbish 108 *pottery*.",
-      "Drew fire 107 at B.",
-      "Day 1 of 30. 1 digger free, £300. Your orders?",
-    ]
-  })
-}
-
-test "spot D can be first or last in a list, or between C and E" with scenarios {
-  with_game(() => {
-    expect answers_to(["s c d e", "r d a, r b d"]) == [
-      "Sieved mosaic 126 at C: nothing.",
-      "Sieved fire 106 at D: nothing.",
-      "Sieved fire 106 at E: nothing.",
-      "Day 2 of 30. 3 diggers free, £300. Your orders?",
-      "Removed fire 106 at D, undrawn. Under it is floor 128 *pottery*.",
-      "Removed fire 107 at A, undrawn. Under it is rubbish 108 *pottery*.",
-      "Removed fire 107 at B, undrawn. Under it is rubbish 108 *pottery*.",
-      "Removed floor 128 at D, undrawn. Under it is fire 107.",
-      "Day 3 of 30. 2 diggers free, £300. Your orders?",
-    ]
-  })
-}
-
-test "\"f\" is a spot, and isn't short for \"finds\"" with scenarios {
-  with_game(() => {
-    expect answers_to(["dsr b, f", "s b f, finds"]) == [
-      "\"f\" isn't an order. Try \"help\". Nothing was done.",
-      "Day 1 of 30. 3 diggers free, £300. Your orders?",
-      "Sieved fire 107 at B: #1 pottery (£5), #2 grain (£50).",
-      "Sieved fire 106 at F: #3 pottery (£5).",
-      "Find  From           What     Made AD",
-      "  #1  fire 107 at B  pottery  £5 to date",
-      "  #2  fire 107 at B  grain    £50 to date",
-      "  #3  fire 106 at F  pottery  £5 to date",
-      "Day 1 of 30. 1 digger free, £300. Your orders?",
-    ]
-  })
-}
-
-test "\"next\" is refused after the day's last job, but not on a line of its own" with scenarios {
-  with_game(() => {
-    expect answers_to(["dsr b, next", "next"])
-      == fire_at_b_is_dug + [
-        "That day has already ended.",
-        "Samples to send: #2. The next would be due on day 6.",
-        "Day 2 of 30. 3 diggers free, £300. Your orders?",
-        "The diggers go home.",
-        "Samples to send: #2. The next would be due on day 7.",
-        "Day 3 of 30. 3 diggers free, £300. Your orders?",
-      ]
-  })
-}
-
-test "each \"next\" is refused until somebody works, and the line goes on" with scenarios {
-  with_game(() => {
-    expect answers_to(["dsr b, date 2, d a, next, next, s a"])
-      == fire_at_b_is_dug + [
-        "#2 grain goes to the lab for £50. It's due on day 6.",
-        "The top layer at A is already drawn.",
-        "That day has already ended.",
-        "That day has already ended.",
-        "Sieved fire 107 at A: nothing.",
-        "Day 2 of 30. 2 diggers free, £250. Your orders?",
-        "The lab reports on #2, from fire 107: charred barley, AD 955 to 1045. Score: 7.",
-      ]
-    expect answers_to(["dsr b, d b, next, next"])
-      == fire_at_b_is_dug + [
-        "Drew rubbish 108 at B.",
-        "The diggers go home.",
-        "The diggers go home.",
-        "Samples to send: #2. The next would be due on day 8.",
-        "Day 4 of 30. 3 diggers free, £300. Your orders?",
-      ]
-  })
-}
-
-test "once a job has ended day 30, \"next\" is told that the time is up" with scenarios {
-  with_game(() => {
-    lines = answers_to([idle(29), "dsr b, next, date 2"])
-    expect lines[..29] == gone_home(29)
-    expect lines[29] == "Day 30 of 30. 3 diggers free, £300. Your orders?"
-    expect lines[30..] == [
-      "Drew fire 107 at A, B.",
-      "Sieved fire 107 at B: #1 pottery (£5), #2 grain (£100 to rush).",
-      "Removed fire 107 at B. Under it is rubbish 108 *pottery*.",
-      "Your 30 days are up.",
-      "The rest of the line was skipped.",
-      "Find  From           What     Made AD",
-      "  #1  fire 107 at B  pottery  £5 to date",
-      "  #2  fire 107 at B  grain    too late",
-      "The builders are back. You have £300: \"date\" coins or pottery, then \"finish\".",
-    ]
-  })
-}
-
 test "a sample that would be late skips the rest of its line" with scenarios {
   with_game(() => {
     lines = answers_to([
@@ -515,29 +404,6 @@ test "any number of samples can be rushed, and each result shows its own score" 
   })
 }
 
-test "the opening and \"help\" explain the lab" with scenarios {
-  with_game(() => {
-    game = run_command("--site 7", input: "help\n")
-    lines = [
-      "  date 3     Pay to date find #3.",
-      "  rush 3     Pay double to have sample #3 back from the lab tomorrow.",
-      "THE LAB",
-      "Coins and pottery are dated at once. Hearths, grain and bones are samples: the",
-      "lab dates them one at a time, in 4 days each. It takes none that would be due",
-      "after day 31, when the builders are back, so don't leave them all to the end.",
-    ]
-    for line in lines { expect game.stdout.count("\n{line}\n") == 2 }
-  })
-}
-
-test "the opening and \"help\" say that a job can name a layer" with scenarios {
-  with_game(() => {
-    line = `A job can name a layer: "sieve 107" sieves it wherever it's uncovered.`
-    game = run_command("--site 7", input: "help\n")
-    expect game.stdout.count("removes at C.\n{line}\n\nEVIDENCE\n") == 2
-  })
-}
-
 test "joined jobs cross a layer one job at a time" with scenarios {
   with_game(() => {
     lines = answers_to(["dsr 106 c", "notes, finds"])
@@ -648,29 +514,6 @@ test "a job on a layer passes over work that was done, and goes on to the next l
   })
 }
 
-test "any other word in a job's list is still a mistake" with scenarios {
-  with_game(() => {
-    lines =
-      answers_to(["r 12", "d 107, r 1070", "r #107", "r 099", "r 107 x", "r 107 date 2", "107"])
-    expect lines == [
-      "\"12\" isn't a spot. They're A to F, and a comma goes between orders. Nothing was done.",
-      "Day 1 of 30. 3 diggers free, £300. Your orders?",
-      "\"1070\" isn't a spot. They're A to F, and a comma goes between orders. Nothing was done.",
-      "Day 1 of 30. 3 diggers free, £300. Your orders?",
-      "\"#107\" isn't a spot. They're A to F, and a comma goes between orders. Nothing was done.",
-      "Day 1 of 30. 3 diggers free, £300. Your orders?",
-      "\"099\" isn't a spot. They're A to F, and a comma goes between orders. Nothing was done.",
-      "Day 1 of 30. 3 diggers free, £300. Your orders?",
-      "\"x\" isn't a spot. They're A to F, and a comma goes between orders. Nothing was done.",
-      "Day 1 of 30. 3 diggers free, £300. Your orders?",
-      "\"date\" isn't a spot. They're A to F, and a comma goes between orders. Nothing was done.",
-      "Day 1 of 30. 3 diggers free, £300. Your orders?",
-      "\"107\" isn't an order. Try \"help\". Nothing was done.",
-      "Day 1 of 30. 3 diggers free, £300. Your orders?",
-    ]
-  })
-}
-
 test "days end and results come in the middle of a job on a layer" with scenarios {
   with_game(() => {
     lines = answers_to(["r 106, next", "s 107, rush 2", "dr 107, next", "s 108, next"])
@@ -747,22 +590,6 @@ test "the last day can end in the middle of a job on a layer" with scenarios {
         "Layer 170 isn't uncovered anywhere.",
         "The builders are back. You have £300: \"date\" coins or pottery, then \"finish\".",
       ]
-  })
-}
-
-test "\"n\" isn't an order, so its line costs no day" with scenarios {
-  with_game(() => {
-    unknown = "\"n\" isn't an order. Try \"help\". Nothing was done."
-    prompt = "Day 1 of 30. 3 diggers free, £300. Your orders?"
-    lines = answers_to(["n", "d a, N", "n 2", "dsr b, n", "report", "next"])
-    expect lines[..8] == [unknown, prompt, unknown, prompt, unknown, prompt, unknown, prompt]
-    expect lines[8..] == [
-      "Your records prove nothing.",
-      "Score so far: 0",
-      prompt,
-      "The diggers go home.",
-      "Day 2 of 30. 3 diggers free, £300. Your orders?",
-    ]
   })
 }
 
@@ -872,26 +699,9 @@ test "a sieve shows the price of \"rush\" even when the money is gone" with scen
   })
 }
 
-test "\"r 107 d 106\" has to be split, and a last line with no ending is carried out"
-    with scenarios {
+test "a last line with no ending is carried out" with scenarios {
   with_game(() => {
-    lines = ["r 107 d 106", "r 107, r d 106", "next", "s b"]
-    expect answers_to(lines) == [
-      "\"d\" there could be spot D or \"draw\". Split the order with a comma. Nothing was done.",
-      "Day 1 of 30. 3 diggers free, £300. Your orders?",
-      "Removed fire 107 at A, undrawn. Under it is rubbish 108 *pottery*.",
-      "Removed fire 107 at B, undrawn. Under it is rubbish 108 *pottery*.",
-      "Removed fire 106 at D, undrawn. Under it is floor 128 *pottery*.",
-      "Removed fire 106 at E, undrawn. Under it is pit 120 *pottery* *bones*.",
-      "Removed fire 106 at F, undrawn. Under it is rubbish 112.",
-      "Day 2 of 30. 1 digger free, £300. Your orders?",
-      "The diggers go home.",
-      "Day 3 of 30. 3 diggers free, £300. Your orders?",
-      "Sieved rubbish 108 at B: #1 pottery (£5).",
-      "Day 3 of 30. 2 diggers free, £300. Your orders?",
-    ]
-
-    typed = lines.join("\n")
+    typed = "r 107 d 106\nr 107, r d 106\nnext\ns b"
     expect run_command("--site 7", input: typed) == run_command("--site 7", input: "{typed}\n")
   })
 }
@@ -913,43 +723,6 @@ test "a spot may be bare bedrock from the first day, and any job there is refuse
     ]
     expect run_command("--site 50176", input: "d b\nlook\n").stdout
       .contains("\n   bedrock     fire 120     fire 104     fire 104     fire 104    mosaic 114\n")
-  })
-}
-
-test "each kind of mistake is explained" with scenarios {
-  with_game(() => {
-    (line, explanation) = each(
-      ("look a", `Nothing goes after "look".`),
-      ("sieve", `Say where, as in "sieve a".`),
-      ("date", `Say which find, as in "date 1".`),
-      ("date x", `"x" isn't the number of a find.`),
-      ("rd b", `"rd" isn't an order. Try "help".`),
-      ("rr b", `"rr" isn't an order. Try "help".`),
-      ("\u{1b}[2J", "\"\u{fffd}[2j\" isn't an order. Try \"help\"."),
-    )
-    expect answers_to([line])
-      == ["{explanation} Nothing was done.", "Day 1 of 30. 3 diggers free, £300. Your orders?"]
-  })
-}
-
-test "blank lines, spare commas, capitals, tabs and CR LF aren't mistakes" with scenarios {
-  with_game(() => {
-    expect answers_to(["", " , ,", "Draw\tB\r", "  S   b ,, date #1 \r"]) == [
-      "Day 1 of 30. 3 diggers free, £300. Your orders?",
-      "Day 1 of 30. 3 diggers free, £300. Your orders?",
-      "Drew fire 107 at A, B.",
-      "Day 1 of 30. 2 diggers free, £300. Your orders?",
-      "Sieved fire 107 at B: #1 pottery (£5), #2 grain (£50).",
-      "#1, from fire 107: Stamford pitcher, AD 850 to 1150. Score: 1.",
-      "Day 1 of 30. 1 digger free, £295. Your orders?",
-    ]
-  })
-}
-
-test "\"?\" is short for \"help\"" with scenarios {
-  with_game(() => {
-    lines = answers_to(["?"], site: -5)
-    expect lines[0] == "ORDERS" and lines == answers_to(["help"], site: -5)
   })
 }
 

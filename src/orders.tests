@@ -1,4 +1,9 @@
-fn as_orders(steps: [Step]) -> List<Order> { steps.map(step => Order.step(step)) }
+// Lines that are read as orders. Those that aren't are in mistakes.tests.
+import server/scenarios
+import ./main { with_game }
+import ./testing/transcripts { answers_to }
+
+pub fn as_orders(steps: [Step]) -> List<Order> { steps.map(step => Order.step(step)) }
 
 expect parse("draw a") == as_orders([:work(:draw, :a)])
 expect parse("  REMOVE A\tf ") == as_orders([:work(:remove, :a), :work(:remove, :f)])
@@ -34,86 +39,21 @@ test "a layer's number is three digits, from 100 to 999" {
   expect parse("r {word}") fails :not_a_spot(word)
 }
 
-test "one mistake spoils the whole line" {
-  expect parse("darw a, remove a") fails :unknown_order("darw")
-  expect parse("remove a g") fails :not_a_spot("g")
-  expect parse("look, sieve") fails :needs_spot("sieve")
-  expect parse("date") fails :needs_find("date")
-  expect parse("rush") fails :needs_find("rush")
-  expect parse("rush 2 r b") fails :not_a_number("r")
-  expect parse("date 99999999999999999999") fails :not_a_number(_)
-  expect parse("finish a") fails :takes_nothing("finish")
-}
-
-test "a \"d\" between two spots is a mistake, unless they're C and E" {
-  job = each("draw", "sieve", "remove", "d", "s", "r", "dsr")
-  (before, after) = (each(Spot.all), each(Spot.all))
-  line = each("{job} {before.name} d {after.name}", "{job} {before.letter} D {after.letter}")
-  if before == :c and after == :e {
-    expect parse(line) == parse("{job} c, {job} d, {job} e")
-  } else {
-    expect parse(line) fails :spot_or_draw
-  }
-}
-
-test "a \"d\" that's first, last or in \"c d e\" is a spot, and excuses no other" {
-  expect parse("r d a") == as_orders([:work(:remove, :d), :work(:remove, :a)])
-  expect parse("r b d, d d")
-    == as_orders([:work(:remove, :b), :work(:remove, :d), :work(:draw, :d)])
-  expect parse("d d d") == as_orders([:work(:draw, :d), :work(:draw, :d)])
-  expect parse("draw a b c d e f") == Spot.all.map(spot => Order.step(:work(:draw, spot)))
-  expect parse(each("r d d d", "r c d e d a", "r c d d e", "r c a d b e")) fails :spot_or_draw
-}
-
-test "a layer's number counts as a spot on either side of a \"d\"" {
-  expect parse(
-    each("r 107 d 106", "r a d 106", "r 107 d b", "r c d 106", "r 107 d e")
-  ) fails :spot_or_draw
-  expect parse("r d 107 d") == parse("r d, r 107, r d")
-  expect parse("r 107 c d e 108") == parse("r 107, r c d e, r 108")
-}
-
-test "the leftmost mistake is reported" {
-  expect parse(each("d a, r a d e x", "r a d b, darw a")) fails :spot_or_draw
-  expect parse(each("r a d x", "r x d b", "r x a d b")) fails :not_a_spot("x")
-  expect parse("r 107 d 106 x") fails :spot_or_draw
-  expect parse(each("r 107 d 12", "r 12 d 106")) fails :not_a_spot("12")
-  expect parse(each("darw a d b", "darw a, r a d b")) fails :unknown_order("darw")
-}
-
-test "\"f\" is only a spot" {
-  expect parse(each("f", "F", "f a", "dsr b, f")) fails :unknown_order("f")
-  expect parse("s b f") == as_orders([:work(:sieve, :b), :work(:sieve, :f)])
-}
-
-fn is_read(line: Str) -> Bool {
-  _ = parse(line) catch _ { return false }
-  true
-}
-
-// Every letter is tried as an order, so that a new short form can't clash with a spot unnoticed.
-fn short_orders() -> List<Text> {
-  names = "draw sieve remove ds dr sr dsr date rush next look finds notes report help finish quit ?"
-  letters = "a b c d e f g h i j k l m n o p q r s t u v w x y z"
-  endings: List<Str> = [
-    "", " 1", " #2", " a", " b", " c", " d", " e", " f", " c d", " d e", " e c", " c d e",
-  ] + [" 106", " 106 c", " 106 d", " d 106", " e 106"]
-  words = names.words().list() + letters.words().list()
-  words.flat_map(word => endings.map(ending => "{word}{ending}")).filter(order => is_read(order))
-}
-
-test "a space for the comma between two orders spoils the line, unless it makes \"c d e\"" {
-  orders = short_orders()
-  expect orders.has("r c") and orders.has("d e") and orders.has("next")
-  for first in orders {
-    for second in orders {
-      line = "{first} {second}"
-      expect (line, is_read(line)) == (line, first.ends_with(" c") and second.starts_with("d e"))
-    }
-  }
-}
-
 test "any line is read or refused" (line: Text) {
   orders = parse(line) catch _ { return }
   expect orders.size <= 3 * line.size
+}
+
+test "blank lines, spare commas, capitals, tabs and CR LF aren't mistakes" with scenarios {
+  with_game(() => {
+    expect answers_to(["", " , ,", "Draw\tB\r", "  S   b ,, date #1 \r"]) == [
+      "Day 1 of 30. 3 diggers free, £300. Your orders?",
+      "Day 1 of 30. 3 diggers free, £300. Your orders?",
+      "Drew fire 107 at A, B.",
+      "Day 1 of 30. 2 diggers free, £300. Your orders?",
+      "Sieved fire 107 at B: #1 pottery (£5), #2 grain (£50).",
+      "#1, from fire 107: Stamford pitcher, AD 850 to 1150. Score: 1.",
+      "Day 1 of 30. 1 digger free, £295. Your orders?",
+    ]
+  })
 }

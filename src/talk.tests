@@ -32,14 +32,6 @@ test "each job says what it did" {
   ]
 }
 
-test "a mistyped line does nothing" {
-  var dig = Dig(small_site())
-  expect say(edit dig, "remove b, darw b") == [
-    "\"darw\" isn't an order. Try \"help\". Nothing was done.",
-    "Day 1 of 30. 3 diggers free, £300. Your orders?",
-  ]
-}
-
 test "a refusal stops the line, unless the work was already done" {
   var dig = Dig(small_site())
   expect say(edit dig, "draw d, remove b") == [
@@ -102,22 +94,6 @@ test "work that was already done is passed over, and any other refusal skips the
 test "the orders after \"finish\" aren't carried out" {
   var dig = Dig(small_site())
   expect answer(edit dig, "finish, draw b").is_finished and dig.records.drawings.is_empty()
-}
-
-test "nothing but work lets \"next\" follow the job that ended a day" {
-  last_job = each("draw a", "sieve a", "remove a")
-  between =
-    each("", "look", "finds", "notes", "help", "date 1 1", "rush 1", "draw c", "sieve b", "next")
-  var dig = Dig(small_site())
-  _ = say(edit dig, "ds b")
-  expect say(edit dig, "{last_job}, {between}, next").has("That day has already ended.")
-  expect (dig.day(), dig.free_diggers()) == (2, 3)
-}
-
-test "a job that was already done ends no day, so \"next\" can follow it" {
-  var dig = Dig(small_site())
-  _ = say(edit dig, "dsr b")
-  expect say(edit dig, "draw c, next").last() == "Day 3 of 30. 3 diggers free, £300. Your orders?"
 }
 
 test "a dating that the grant can't cover skips the rest of its line" {
