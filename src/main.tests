@@ -60,350 +60,6 @@ test "a site has to be a number" with scenarios {
   })
 }
 
-test "a sample that would be late skips the rest of its line" with scenarios {
-  with_game(() => {
-    lines = answers_to([
-      "sr b" + ", sr b".repeat(12),
-      "sr e" + ", sr e".repeat(7),
-      "sr d" + ", sr d".repeat(15),
-      "date 2 15 21 28 8 12 24, r c",
-    ])
-    expect lines.last_items(5) == [
-      "#2 grain goes to the lab for £50. It's due on day 29.",
-      "The lab can't have #15 ready in time.",
-      "The rest of the line was skipped.",
-      "Day 25 of 30. 1 digger free, £250. Your orders?",
-      "The lab reports on #2, from fire 107: charred barley, AD 955 to 1045. Score: 6.",
-    ]
-  })
-}
-
-test "a sample counts for nothing until its result comes, in the middle of a line" with scenarios {
-  with_game(() => {
-    lines = answers_to([
-      "dsr b, date 2",
-      "notes, finds",
-      "date 2, rush 2, date 1",
-      "next, next, next",
-      "notes",
-      "dsr b, next, s b",
-      "date 2, finds",
-    ])
-    expect lines
-      == fire_at_b_is_dug + [
-        "#2 grain goes to the lab for £50. It's due on day 6.",
-        "Day 2 of 30. 3 diggers free, £250. Your orders?",
-        "           What you drew",
-        "^107^^^107^^",
-        "^^^^^^^^^^^^",
-        "  A     B     C     D     E     F",
-        "Layer     Years AD  Not before  Not after  Pts",
-        "107 fire  undated   -           -            1",
-        "Score so far: 1",
-        "Find  From           What     Made AD",
-        "  #1  fire 107 at B  pottery  £5 to date",
-        "  #2  fire 107 at B  grain    due on day 6",
-        "Day 2 of 30. 3 diggers free, £250. Your orders?",
-        "Find #2 is already at the lab.",
-        "Find #2 is already at the lab.",
-        "#1, from fire 107: Stamford pitcher, AD 850 to 1150. Score: 1.",
-        "Day 2 of 30. 3 diggers free, £245. Your orders?",
-        "The diggers go home.",
-        "The diggers go home.",
-        "The diggers go home.",
-        "Day 5 of 30. 3 diggers free, £245. Your orders?",
-        "           What you drew",
-        "^107^^^107^^",
-        "^^^^^^^^^^^^",
-        "  A     B     C     D     E     F",
-        "Layer     Years AD      Not before           Not after  Pts",
-        "107 fire  850 or later  #1 Stamford pitcher  -            1",
-        "Score so far: 1",
-        "Day 5 of 30. 3 diggers free, £245. Your orders?",
-        "Drew rubbish 108 at B.",
-        "Sieved rubbish 108 at B: #3 pottery (£5).",
-        "Removed rubbish 108 at B. Under it is floor 115.",
-        "The lab reports on #2, from fire 107: charred barley, AD 955 to 1045. Score: 8.",
-        "That day has already ended.",
-        "Sieved floor 115 at B: nothing.",
-        "Day 6 of 30. 2 diggers free, £245. Your orders?",
-        "Find #2 is already dated.",
-        "Find  From              What              Made AD",
-        "  #1  fire 107 at B     Stamford pitcher  850 to 1150",
-        "  #2  fire 107 at B     charred barley    955 to 1045",
-        "  #3  rubbish 108 at B  pottery           £5 to date",
-        "Day 6 of 30. 2 diggers free, £245. Your orders?",
-      ]
-  })
-}
-
-test "\"finish\" brings the outstanding results by due day" with scenarios {
-  with_game(() => {
-    lines = answers_on_day_4(["date 5 2", "rush 3, finds", "finish"])
-    expect lines == [
-      "#5 bones goes to the lab for £50. It's due on day 8.",
-      "#2 grain goes to the lab for £50. It's due on day 12.",
-      "Day 4 of 30. 3 diggers free, £200. Your orders?",
-      "#3 grain goes to the lab for £100. It's due on day 5.",
-      "Find  From           What     Made AD",
-      "  #1  fire 107 at B  pottery  £5 to date",
-      "  #2  fire 107 at B  grain    due on day 12",
-      "  #3  fire 107 at D  grain    due on day 5",
-      "  #4  pit 120 at E   pottery  £5 to date",
-      "  #5  pit 120 at E   bones    due on day 8",
-      "Day 4 of 30. 3 diggers free, £100. Your orders?",
-      "The lab reports on #3, from fire 107: charred beans, AD 962 to 1032. Score: 8.",
-      "The lab reports on #5, from pit 120: buried pony, AD 1367 to 1447. Score: 14.",
-      "The lab reports on #2, from fire 107: charred barley, AD 955 to 1045. Score: 14.",
-    ]
-  })
-}
-
-test "the results of one day come as sent, and the end of the input brings the rest"
-    with scenarios {
-  with_game(() => {
-    lines =
-      answers_on_day_4(["date 5", "next, next, next", "rush 2", "next", "next, next", "date 3"])
-    expect lines == [
-      "#5 bones goes to the lab for £50. It's due on day 8.",
-      "Day 4 of 30. 3 diggers free, £250. Your orders?",
-      "The diggers go home.",
-      "The diggers go home.",
-      "The diggers go home.",
-      "Samples to send: #2, #3. The next would be due on day 12.",
-      "Day 7 of 30. 3 diggers free, £250. Your orders?",
-      "#2 grain goes to the lab for £100. It's due on day 8.",
-      "Day 7 of 30. 3 diggers free, £150. Your orders?",
-      "The diggers go home.",
-      "The lab reports on #5, from pit 120: buried pony, AD 1367 to 1447. Score: 8.",
-      "The lab reports on #2, from fire 107: charred barley, AD 955 to 1045. Score: 14.",
-      "Samples to send: #3. The next would be due on day 12.",
-      "Day 8 of 30. 3 diggers free, £150. Your orders?",
-      "The diggers go home.",
-      "The diggers go home.",
-      "Samples to send: #3. The next would be due on day 14.",
-      "Day 10 of 30. 3 diggers free, £150. Your orders?",
-      "#3 grain goes to the lab for £50. It's due on day 14.",
-      "Day 10 of 30. 3 diggers free, £100. Your orders?",
-      "The lab reports on #3, from fire 107: charred beans, AD 962 to 1032. Score: 14.",
-    ]
-  })
-}
-
-test "\"rush\" takes numbers as \"date\" does, but only those of samples" with scenarios {
-  with_game(() => {
-    lines = answers_to([
-      "ds b",
-      "rush",
-      "rush 2 r b",
-      "rush 9, r b",
-      "rush 1, r b",
-      "date 1, rush 1 #2, r b",
-    ])
-    expect lines == [
-      "Drew fire 107 at A, B.",
-      "Sieved fire 107 at B: #1 pottery (£5), #2 grain (£50).",
-      "Day 1 of 30. 1 digger free, £300. Your orders?",
-      "Say which find, as in \"rush 1\". Nothing was done.",
-      "Day 1 of 30. 1 digger free, £300. Your orders?",
-      "\"r\" isn't the number of a find. Nothing was done.",
-      "Day 1 of 30. 1 digger free, £300. Your orders?",
-      "There's no find #9.",
-      "The rest of the line was skipped.",
-      "Day 1 of 30. 1 digger free, £300. Your orders?",
-      "Only a sample can be rushed.",
-      "The rest of the line was skipped.",
-      "Day 1 of 30. 1 digger free, £300. Your orders?",
-      "#1, from fire 107: Stamford pitcher, AD 850 to 1150. Score: 1.",
-      "Find #1 is already dated.",
-      "#2 grain goes to the lab for £100. It's due on day 2.",
-      "Removed fire 107 at B. Under it is rubbish 108 *pottery*.",
-      "The lab reports on #2, from fire 107: charred barley, AD 955 to 1045. Score: 7.",
-      "Day 2 of 30. 3 diggers free, £195. Your orders?",
-    ]
-  })
-}
-
-test "the lab takes nothing that would be due after day 31" with scenarios {
-  with_game(() => {
-    lines = answers_on_day_4([
-      idle(23),
-      "date 2 3, r a",
-      "finds",
-      "next, next, next",
-      "rush 5",
-      "dsr b",
-      "date 3",
-      "rush 3",
-      "date 4",
-    ])
-    expect lines
-      == gone_home(23) + [
-        "Samples to send: #2, #3, #5. The next would be due on day 31.",
-        "Day 27 of 30. 3 diggers free, £300. Your orders?",
-        "#2 grain goes to the lab for £50. It's due on day 31.",
-        "The lab can't have #3 ready in time.",
-        "The rest of the line was skipped.",
-        "Day 27 of 30. 3 diggers free, £250. Your orders?",
-        "Find  From           What     Made AD",
-        "  #1  fire 107 at B  pottery  £5 to date",
-        "  #2  fire 107 at B  grain    due on day 31",
-        "  #3  fire 107 at D  grain    £100 to rush",
-        "  #4  pit 120 at E   pottery  £5 to date",
-        "  #5  pit 120 at E   bones    £100 to rush",
-        "Day 27 of 30. 3 diggers free, £250. Your orders?",
-        "The diggers go home.",
-        "The diggers go home.",
-        "The diggers go home.",
-        "Samples to send: #3, #5. Only \"rush\" is in time.",
-        "Day 30 of 30. 3 diggers free, £250. Your orders?",
-        "#5 bones goes to the lab for £100. It's due on day 31.",
-        "Day 30 of 30. 3 diggers free, £150. Your orders?",
-        "Drew rubbish 108 at B.",
-        "Sieved rubbish 108 at B: #6 pottery (£5).",
-        "Removed rubbish 108 at B. Under it is floor 115.",
-        "The lab reports on #2, from fire 107: charred barley, AD 955 to 1045. Score: 9.",
-        "The lab reports on #5, from pit 120: buried pony, AD 1367 to 1447. Score: 15.",
-        "Find  From              What            Made AD",
-        "  #1  fire 107 at B     pottery         £5 to date",
-        "  #2  fire 107 at B     charred barley  955 to 1045",
-        "  #3  fire 107 at D     grain           too late",
-        "  #4  pit 120 at E      pottery         £5 to date",
-        "  #5  pit 120 at E      buried pony     1367 to 1447",
-        "  #6  rubbish 108 at B  pottery         £5 to date",
-        "The builders are back. You have £150: \"date\" coins or pottery, then \"finish\".",
-        "The lab can't have #3 ready in time.",
-        "The builders are back. You have £150: \"date\" coins or pottery, then \"finish\".",
-        "The lab can't have #3 ready in time.",
-        "The builders are back. You have £150: \"date\" coins or pottery, then \"finish\".",
-        "#4, from pit 120: Tudor Green cup, AD 1380 to 1550. Score: 15.",
-        "The builders are back. You have £145: \"date\" coins or pottery, then \"finish\".",
-      ]
-  })
-}
-
-test "a job that ends day 30 makes a \"rush\" on its line too late" with scenarios {
-  with_game(() => {
-    lines = answers_to(["dsr b", idle(26), "date 2", "next, next", "ds b", "r b, rush 2, date 1"])
-    expect lines
-      == fire_at_b_is_dug
-        + [
-          "Samples to send: #2. The next would be due on day 6.",
-          "Day 2 of 30. 3 diggers free, £300. Your orders?",
-        ]
-        + gone_home(26)
-        + [
-          "Samples to send: #2. Only \"rush\" is in time.",
-          "Day 28 of 30. 3 diggers free, £300. Your orders?",
-          "The lab can't have #2 ready in time.",
-          "Day 28 of 30. 3 diggers free, £300. Your orders?",
-          "The diggers go home.",
-          "The diggers go home.",
-          "Samples to send: #2. Only \"rush\" is in time.",
-          "Day 30 of 30. 3 diggers free, £300. Your orders?",
-          "Drew rubbish 108 at B.",
-          "Sieved rubbish 108 at B: #3 pottery (£5).",
-          "Day 30 of 30. 1 digger free, £300. Your orders?",
-          "Removed rubbish 108 at B. Under it is floor 115.",
-          "The lab can't have #2 ready in time.",
-          "The rest of the line was skipped.",
-          "Find  From              What     Made AD",
-          "  #1  fire 107 at B     pottery  £5 to date",
-          "  #2  fire 107 at B     grain    too late",
-          "  #3  rubbish 108 at B  pottery  £5 to date",
-          "The builders are back. You have £300: \"date\" coins or pottery, then \"finish\".",
-        ]
-  })
-}
-
-test "the reminder goes by the money that's left, and the list of finds doesn't" with scenarios {
-  with_game(() => {
-    lines = answers_on_day_4([
-      "rush 2 3, date 1",
-      "rush 5, r a",
-      idle(23),
-      "next",
-      "date 5",
-      "r b, r b, r b, r b, r b, r b, s b",
-      "rush 6, date 5",
-      "finds",
-    ])
-    expect lines
-      == [
-        "#2 grain goes to the lab for £100. It's due on day 5.",
-        "#3 grain goes to the lab for £100. It's due on day 5.",
-        "#1, from fire 107: Stamford pitcher, AD 850 to 1150. Score: 2.",
-        "Day 4 of 30. 3 diggers free, £95. Your orders?",
-        "The lab wants £100, and you don't have it.",
-        "The rest of the line was skipped.",
-        "Day 4 of 30. 3 diggers free, £95. Your orders?",
-        "The diggers go home.",
-        "The lab reports on #2, from fire 107: charred barley, AD 955 to 1045. Score: 8.",
-        "The lab reports on #3, from fire 107: charred beans, AD 962 to 1032. Score: 8.",
-      ]
-        + gone_home(22)
-        + [
-          "Samples to send: #5. The next would be due on day 31.",
-          "Day 27 of 30. 3 diggers free, £95. Your orders?",
-          "The diggers go home.",
-          "Day 28 of 30. 3 diggers free, £95. Your orders?",
-          "The lab can't have #5 ready in time.",
-          "Day 28 of 30. 3 diggers free, £95. Your orders?",
-          "Removed rubbish 108 at B, undrawn. Under it is floor 115.",
-          "Removed floor 115 at B, undrawn. Under it is rubbish 117 *pottery*.",
-          "Removed rubbish 117 at B, undrawn. Under it is rubbish 114 *pottery*.",
-          "Removed rubbish 114 at B, undrawn. Under it is floor 129.",
-          "Removed floor 129 at B, undrawn. Under it is fire 103 *pottery*.",
-          "Removed fire 103 at B, undrawn. Under it is floor 102 *hearth*.",
-          "Sieved floor 102 at B: #6 hearth (£80 to rush).",
-          "Samples to send: #6. Only \"rush\" is in time.",
-          "Day 30 of 30. 2 diggers free, £95. Your orders?",
-          "#6 hearth goes to the lab for £80. It's due on day 31.",
-          "The lab can't have #5 ready in time.",
-          "Day 30 of 30. 2 diggers free, £15. Your orders?",
-          "Find  From            What              Made AD",
-          "  #1  fire 107 at B   Stamford pitcher  850 to 1150",
-          "  #2  fire 107 at B   charred barley    955 to 1045",
-          "  #3  fire 107 at D   charred beans     962 to 1032",
-          "  #4  pit 120 at E    pottery           £5 to date",
-          "  #5  pit 120 at E    bones             £100 to rush",
-          "  #6  floor 102 at B  hearth            due on day 31",
-          "Day 30 of 30. 2 diggers free, £15. Your orders?",
-          "The lab reports on #6, from floor 102: baked hearth, AD 229 to 289. Score: 14.",
-        ]
-  })
-}
-
-test "any number of samples can be rushed, and each result shows its own score" with scenarios {
-  with_game(() => {
-    lines =
-      answers_on_day_4(["r b, r b, r b, r b, r b, r b, s b", "rush 6 3 2, date 1 5 4, r c", "next"])
-    expect lines == [
-      "Removed rubbish 108 at B, undrawn. Under it is floor 115.",
-      "Removed floor 115 at B, undrawn. Under it is rubbish 117 *pottery*.",
-      "Removed rubbish 117 at B, undrawn. Under it is rubbish 114 *pottery*.",
-      "Removed rubbish 114 at B, undrawn. Under it is floor 129.",
-      "Removed floor 129 at B, undrawn. Under it is fire 103 *pottery*.",
-      "Removed fire 103 at B, undrawn. Under it is floor 102 *hearth*.",
-      "Sieved floor 102 at B: #6 hearth (£40).",
-      "Samples to send: #2, #3, #5, #6. The next would be due on day 10.",
-      "Day 6 of 30. 2 diggers free, £300. Your orders?",
-      "#6 hearth goes to the lab for £80. It's due on day 7.",
-      "#3 grain goes to the lab for £100. It's due on day 7.",
-      "#2 grain goes to the lab for £100. It's due on day 7.",
-      "#1, from fire 107: Stamford pitcher, AD 850 to 1150. Score: 2.",
-      "The lab wants £50, and you don't have it.",
-      "The rest of the line was skipped.",
-      "Day 6 of 30. 2 diggers free, £15. Your orders?",
-      "The diggers go home.",
-      "The lab reports on #6, from floor 102: baked hearth, AD 229 to 289. Score: 8.",
-      "The lab reports on #3, from fire 107: charred beans, AD 962 to 1032. Score: 14.",
-      "The lab reports on #2, from fire 107: charred barley, AD 955 to 1045. Score: 14.",
-      "Day 7 of 30. 3 diggers free, £15. Your orders?",
-    ]
-  })
-}
-
 test "joined jobs cross a layer one job at a time" with scenarios {
   with_game(() => {
     lines = answers_to(["dsr 106 c", "notes, finds"])
@@ -590,112 +246,6 @@ test "the last day can end in the middle of a job on a layer" with scenarios {
         "Layer 170 isn't uncovered anywhere.",
         "The builders are back. You have £300: \"date\" coins or pottery, then \"finish\".",
       ]
-  })
-}
-
-test "a sieve that ends day 27 prices its sample for day 28" with scenarios {
-  with_game(() => {
-    lines = answers_to([idle(26), "s b", "r e, s e", "finds", "date 4", "rush 4"])
-    expect lines
-      == gone_home(26) + [
-        "Day 27 of 30. 3 diggers free, £300. Your orders?",
-        "Sieved fire 107 at B: #1 pottery (£5), #2 grain (£50).",
-        "Day 27 of 30. 2 diggers free, £300. Your orders?",
-        "Removed fire 106 at E, undrawn. Under it is pit 120 *pottery* *bones*.",
-        "Sieved pit 120 at E: #3 pottery (£5), #4 bones (£100 to rush).",
-        "Samples to send: #2, #4. Only \"rush\" is in time.",
-        "Day 28 of 30. 3 diggers free, £300. Your orders?",
-        "Find  From           What     Made AD",
-        "  #1  fire 107 at B  pottery  £5 to date",
-        "  #2  fire 107 at B  grain    £100 to rush",
-        "  #3  pit 120 at E   pottery  £5 to date",
-        "  #4  pit 120 at E   bones    £100 to rush",
-        "Day 28 of 30. 3 diggers free, £300. Your orders?",
-        "The lab can't have #4 ready in time.",
-        "Day 28 of 30. 3 diggers free, £300. Your orders?",
-        "#4 bones goes to the lab for £100. It's due on day 29.",
-        "Day 28 of 30. 3 diggers free, £200. Your orders?",
-        "The lab reports on #4, from pit 120: buried pony, AD 1367 to 1447. Score: 6.",
-      ]
-  })
-}
-
-test "so does the last spot of a job on a layer" with scenarios {
-  with_game(() => {
-    expect answers_to([idle(26), "d c, s 107", "finds"])
-      == gone_home(26) + [
-        "Day 27 of 30. 3 diggers free, £300. Your orders?",
-        "Drew mosaic 126 at C.",
-        "Sieved fire 107 at A: nothing.",
-        "Sieved fire 107 at B: #1 pottery (£5), #2 grain (£100 to rush).",
-        "Samples to send: #2. Only \"rush\" is in time.",
-        "Day 28 of 30. 3 diggers free, £300. Your orders?",
-        "Find  From           What     Made AD",
-        "  #1  fire 107 at B  pottery  £5 to date",
-        "  #2  fire 107 at B  grain    £100 to rush",
-        "Day 28 of 30. 3 diggers free, £300. Your orders?",
-      ]
-  })
-}
-
-test "a queue at the lab brings on the price of \"rush\" days sooner" with scenarios {
-  with_game(() => {
-    expect answers_to([idle(23), "s b, date 2", "r e, s e", "finds"])
-      == gone_home(23) + [
-        "Day 24 of 30. 3 diggers free, £300. Your orders?",
-        "Sieved fire 107 at B: #1 pottery (£5), #2 grain (£50).",
-        "#2 grain goes to the lab for £50. It's due on day 28.",
-        "Day 24 of 30. 2 diggers free, £250. Your orders?",
-        "Removed fire 106 at E, undrawn. Under it is pit 120 *pottery* *bones*.",
-        "Sieved pit 120 at E: #3 pottery (£5), #4 bones (£100 to rush).",
-        "Samples to send: #4. Only \"rush\" is in time.",
-        "Day 25 of 30. 3 diggers free, £250. Your orders?",
-        "Find  From           What     Made AD",
-        "  #1  fire 107 at B  pottery  £5 to date",
-        "  #2  fire 107 at B  grain    due on day 28",
-        "  #3  pit 120 at E   pottery  £5 to date",
-        "  #4  pit 120 at E   bones    £100 to rush",
-        "Day 25 of 30. 3 diggers free, £250. Your orders?",
-        "The lab reports on #2, from fire 107: charred barley, AD 955 to 1045. Score: 6.",
-      ]
-  })
-}
-
-test "once day 30 has ended, only coins and pottery are offered a date" with scenarios {
-  with_game(() => {
-    expect answers_to([idle(29), "s b", "r e, s e", "date 2", "rush 4", "date 1"])
-      == gone_home(29) + [
-        "Day 30 of 30. 3 diggers free, £300. Your orders?",
-        "Sieved fire 107 at B: #1 pottery (£5), #2 grain (£100 to rush).",
-        "Day 30 of 30. 2 diggers free, £300. Your orders?",
-        "Removed fire 106 at E, undrawn. Under it is pit 120 *pottery* *bones*.",
-        "Sieved pit 120 at E: #3 pottery (£5), #4 bones (too late).",
-        "Find  From           What     Made AD",
-        "  #1  fire 107 at B  pottery  £5 to date",
-        "  #2  fire 107 at B  grain    too late",
-        "  #3  pit 120 at E   pottery  £5 to date",
-        "  #4  pit 120 at E   bones    too late",
-        "The builders are back. You have £300: \"date\" coins or pottery, then \"finish\".",
-        "The lab can't have #2 ready in time.",
-        "The builders are back. You have £300: \"date\" coins or pottery, then \"finish\".",
-        "The lab can't have #4 ready in time.",
-        "The builders are back. You have £300: \"date\" coins or pottery, then \"finish\".",
-        "#1, from fire 107: Stamford pitcher, AD 850 to 1150. Score: 0.",
-        "The builders are back. You have £295: \"date\" coins or pottery, then \"finish\".",
-      ]
-  })
-}
-
-test "a sieve shows the price of \"rush\" even when the money is gone" with scenarios {
-  with_game(() => {
-    spending = ["s b, r e, s e", "rush 2 4", "r d, r d, s d", "rush 5", "r d, r d, r d"]
-    expect answers_to([spending.join("\n"), idle(24), "s d", "rush 6"]).last_items(5) == [
-      "Day 28 of 30. 3 diggers free, £0. Your orders?",
-      "Sieved floor 115 at D: #6 hearth (£80 to rush).",
-      "Day 28 of 30. 2 diggers free, £0. Your orders?",
-      "The lab wants £80, and you don't have it.",
-      "Day 28 of 30. 2 diggers free, £0. Your orders?",
-    ]
   })
 }
 

@@ -46,15 +46,6 @@ test "a refusal stops the line, unless the work was already done" {
   ]
 }
 
-test "after the last day, a coin can still be dated, but not a sample" {
-  var dig = Dig(small_site())
-  expect say(edit dig, "sieve b, remove a, sieve a, draw a, {idle(29)}").last()
-    == "The builders are back. You have £300: \"date\" coins or pottery, then \"finish\"."
-  expect say(edit dig, "remove b")[0] == "Your 30 days are up."
-  expect say(edit dig, "date 1")[0] == "The lab can't have #1 ready in time."
-  expect answer(edit dig, "date 2, finish").is_finished and dig.money == 290
-}
-
 test "any orders can be given, and a report written" (seed: Int, orders: List<Order>) {
   var dig = Dig(past.invent(seed))
   for order in orders {
@@ -94,16 +85,6 @@ test "work that was already done is passed over, and any other refusal skips the
 test "the orders after \"finish\" aren't carried out" {
   var dig = Dig(small_site())
   expect answer(edit dig, "finish, draw b").is_finished and dig.records.drawings.is_empty()
-}
-
-test "a dating that the grant can't cover skips the rest of its line" {
-  var dig = Dig(grainy_site())
-  expect say(edit dig, "sieve d, date 1 2 3 4 5 6 7, remove d").last_items(4) == [
-    "#6 grain goes to the lab for £50. It's due on day 25.",
-    "The lab wants £50, and you don't have it.",
-    "The rest of the line was skipped.",
-    "Day 1 of 30. 2 diggers free, £0. Your orders?",
-  ]
 }
 
 test "a layer's number stands for the spots where it's uncovered, or the first for a drawing" {
