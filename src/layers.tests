@@ -3,9 +3,11 @@ import random { Rng }
 import server/scenarios
 import ./main { with_game }
 import ./past
-import ./referee { Order, Referee, line_for }
 import ./talk
+import ./testing/checks { check_line }
 import ./testing/fixtures { small_site }
+import ./testing/model { Referee }
+import ./testing/player { Order, line_for }
 import ./testing/transcripts { answers_to, gone_home, idle, say }
 
 // ---- The spots that a number stands for
@@ -316,7 +318,7 @@ fn play_both_ways(seed: Int) -> Text {
     lines = random_lines(game, edit rng)
     letters = lines.by_letters.map(order => line_for(order)).join(", ")
     expected = talk.answer(edit by_letters, letters).text
-    _ = game.check_line(lines.by_letters, expected)
+    _ = check_line(edit game, lines.by_letters, expected)
 
     text = talk.answer(edit by_numbers, lines.typed.join(", ")).text
     expect text == expected.replace(stand_in_refusal, lines.refusal else stand_in_refusal)

@@ -4,8 +4,8 @@ import server/scenarios
 import ./dig { Dig }
 import ./main { with_game }
 import ./past
-import ./referee { line_for, random_orders }
 import ./talk
+import ./testing/player { line_for, random_orders }
 import ./testing/transcripts { answers_to, gone_home, idle }
 
 // ---- Examples

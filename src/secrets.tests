@@ -4,9 +4,10 @@ import ./dig { Dig }
 import ./finds { Dating, Find }
 import ./help
 import ./past
-import ./referee { Order, Place, Referee, line_for, random_orders }
 import ./site { Event, Layer, Patch, Site, Spot, Years }
 import ./talk
+import ./testing/model { Place, Referee }
+import ./testing/player { Order, line_for, random_orders }
 
 // The earliest years that the lab results and the stacks allow. Many of them tie.
 fn twin_years(game: Referee) -> Years {
