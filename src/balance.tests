@@ -1,10 +1,10 @@
 // Plays whole games in a few styles, to check that good digging pays and that no style gets it all.
 import ./dig { Dig, Label, Service }
-import ./finds { Dating, Find }
-import ./testing/fixtures { wait_for_lab }
+import ./finds { Find }
+import ./testing/fixtures { add_layer, find, record_spot, wait_for_lab, work_down }
 import ./past
 import ./score
-import ./site { Event, Layer, Patch, Site, Spot }
+import ./site { LayerKind, Site, Spot }
 
 type Style =
   | treasure_hunter  // sieves everything, and draws nothing
@@ -37,15 +37,6 @@ fn pay(edit dig: Dig, style: Style) {
   }
 }
 
-fn work_down(edit dig: Dig, spot: Spot, style: Style) {
-  while dig.face(spot) is not none {
-    if style == :plodder and not dig.is_top_drawn(spot) { _ = dig.draw(spot) }
-    _ = dig.sieve(spot)
-    pay(edit dig, style)
-    _ = dig.remove(spot)
-  }
-}
-
 fn work_across(edit dig: Dig, spots: [Spot]) {
   while spots
         .filter(spot => dig.face(spot) is not none)
@@ -66,7 +57,9 @@ fn play(seed: Int, style: Style) -> Dig {
   var dig = Dig(past.invent(seed))
   {
     match style {
-      :treasure_hunter | :plodder => for spot in Spot.all { work_down(edit dig, spot, style) }
+      :treasure_hunter | :plodder => for spot in Spot.all {
+        work_down(edit dig, spot, draws: style == :plodder, (edit now) => pay(edit now, style))
+      }
       :thinker => {
         work_across(edit dig, [:b, :c, :d, :e])
         work_across(edit dig, [:a, :f])
@@ -102,12 +95,7 @@ const most_layers = 25
 // Records one spot in full, and tries paying for each pair of its finds.
 fn can_date_mosaic(site: Site, spot: Spot) -> Bool {
   var dig = Dig(site)
-  while dig.face(spot) is not none {
-    if not dig.is_top_drawn(spot) { _ = dig.draw(spot) }
-    _ = dig.sieve(spot)
-    _ = dig.remove(spot)
-  }
-
+  record_spot(edit dig, spot)
   for second in 1..=dig.labels().size {
     for first in 1..second {
       var paid = copy dig
@@ -132,22 +120,13 @@ test "the mosaic can always be dated to a century, within the days and the grant
   expect Spot.all.any(spot => can_date_mosaic(site, spot))
 }
 
-test "it can even if the two dearest samples are needed, from the bottom of the deepest stack" {
-  grain = Find {
-    kind: :grain,
-    dating: Dating { name: "", earliest: 250, latest: 350 },
-    shows: true,
-  }
-
+test "the mosaic can be dated by the two dearest samples, from the bottom of the deepest stack" {
+  grain = find(:grain, "charred oats", 250, 350)
   var site = Site.new()
   for level in 0..most_layers {
-    layer = Layer { number: 101 + level, kind: if level == 1 { :mosaic } else { :fire } }
-    site.begin(Event { layer, story: "" }, 300 + level)
-    site.lay(:a, Patch {
-      layer,
-      height: level + 1,
-      finds: if level is 0 | 2 { [grain] } else { [] },
-    })
+    kind: LayerKind = if level == 1 { :mosaic } else { :fire }
+    finds: List<Find> = if level is 0 | 2 { [grain] } else { [] }
+    add_layer(edit site, 101 + level, kind, 300 + level, [(:a, finds)])
   }
 
   expect can_date_mosaic(site, :a)

@@ -1,15 +1,10 @@
-import ./testing/fixtures { small_site, wait_for_lab }
+import ./testing/fixtures { record_spot, small_site, wait_for_lab }
 import ./site { Spot }
 
 // Records spot B in full, and sieves the rubbish at A.
 fn careful_dig() -> Dig {
   var dig = Dig(small_site())
-  for _ in 0..3 {
-    _ = dig.draw(:b)
-    _ = dig.sieve(:b)
-    _ = dig.remove(:b)
-  }
-
+  record_spot(edit dig, :b)
   _ = dig.remove(:a)
   _ = dig.sieve(:a)
   dig
