@@ -333,7 +333,7 @@ test "a job on a layer says, costs and records what the same work by letters doe
   _ = play_both_ways(seed)
 }
 
-test "those games reach each refusal of a job, a refused \"next\" and the lab's results" {
+test "the games by numbers reach each refusal of a job, a refused \"next\" and the lab's results" {
   told = List.filled_by(20, seed => play_both_ways(seed)).join("")
   for words in [
     "isn't uncovered anywhere.\nThe rest",

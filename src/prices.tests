@@ -183,7 +183,7 @@ test "any price that's shown is what's charged, and \"too late\" is true" (seed:
   _ = check_a_game(seed)
 }
 
-test "the sieves of those games show each kind of price" {
+test "the sieves of the random games show each kind of price" {
   shown = List.filled_by(60, seed => check_a_game(seed)).flat_map(game => game)
   for words in ["£5", "£10", "£40", "£50", "£80 to rush", "£100 to rush", "too late"] {
     expect (words, shown.any(quote => quote.words == words)) == (words, true)

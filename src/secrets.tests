@@ -94,11 +94,14 @@ test "nothing that's printed during the dig depends on what wasn't seen or dated
 }
 
 // A short game leaves the most hidden.
-test "nor does anything in the first days" (seed: Int, count: u8) {
+test "nothing that's printed in the first days depends on what wasn't seen or dated" (
+  seed: Int,
+  count: u8,
+) {
   expect_no_leak(past.invent(seed), random_orders(seed).first_items(count % 16))
 }
 
-test "nor does anything depend on a sample's result, up to the moment that it comes" {
+test "nothing that's printed depends on a sample's result, up to the moment that it comes" {
   var results = 0
   for seed in 0..20 {
     orders = random_orders(seed)

@@ -2,11 +2,15 @@
 # Plays whole games with the built program, $PROGRAM, and checks the reports as they're printed.
 set -eu
 
+# Each round digs a layer at three spots, and then tries to pay for every find. That's up to eight
+# jobs, so fifteen rounds are enough to run out of days or layers. The first seven, which last until
+# day 19 at most, use "date", and the other eight use "rush". Most games then have both queued and
+# rushed samples: with more rounds of "date", the grant is often gone before the first "rush".
 for site in $(seq 1 100); do
   {
-    for order in date date date date date date date rush rush rush rush rush rush rush rush; do
+    for verb in date date date date date date date rush rush rush rush rush rush rush rush; do
       printf 'dsr b\ndsr c\ndr d\n'
-      printf "$order %s\n" $(seq 1 60)
+      printf "$verb %s\n" $(seq 1 60)
     done
     for _ in $(seq 1 30); do echo next; done
     for find in $(seq 1 60); do echo "date $find"; done
