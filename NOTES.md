@@ -70,8 +70,8 @@ These are the rules that SPEC.md, README.md and the game's `help` don't give.
   give, or says that only `rush` is in time.
 
 ### The records and the report
-- Two layers are in a known order when both were drawn at the same spot, or a chain of such pairs
-  joins them. Having seen it on screen is no record.
+- Only drawing records order, and having seen it on screen is no record. Two layers are also in a
+  known order if a chain of pairs joins them, with each pair drawn at one spot.
 - A dated find dates its own layer even if that was never drawn, but then no other.
 - A layer may be of the same year as the one under it, for all that the records show.
 - Layer numbers are shuffled, and the notes are sorted by what's proved, so neither gives away the

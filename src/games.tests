@@ -1,6 +1,7 @@
-// Three well-played digs, from the first order to the final report.
+// Whole games, from the first order to the final report: README.md's, and three well-played digs.
 import server/scenarios { run_command }
 import ./main { with_game }
+import ./testing/transcripts { answers_to }
 
 // The final report's table of what the records prove, and then its verdict.
 fn report_on(site: Int, lines: [Str]) -> List<Text> {
@@ -9,6 +10,18 @@ fn report_on(site: Int, lines: [Str]) -> List<Text> {
   (_, some(report)) = game.stdout.cut_text("WHAT YOUR RECORDS PROVE\n") else panic("no report")
   [proved, _, verdict] = report.split_text("\n\n") else panic("it has three more paragraphs")
   (proved.lines() + verdict.lines()).map(line => Text(line))
+}
+
+test "the example in README.md runs as shown" with scenarios {
+  with_game(() => {
+    lines = ["draw b, sieve b, remove b", "date 2", "next, next, next, next", "notes", "finish"]
+    expect answers_to(lines).last_items(4) == [
+      "Layer     Years AD     Not before         Not after          Pts",
+      "107 fire  955 to 1045  #2 charred barley  #2 charred barley    7",
+      "Score so far: 7",
+      "Day 6 of 30. 3 diggers free, £250. Your orders?",
+    ]
+  })
 }
 
 test "one spot and two dates earn half a page in the newsletter" with scenarios {
