@@ -25,7 +25,7 @@ The trench has six spots, A to F. You type orders, and each job works on the top
 | `finds` | | Lists your finds, and what dating them costs. |
 | `notes` | `report` | Shows what you can prove so far. |
 | `help` | `?` | Repeats the instructions, which explain the evidence and the score. |
-| `finish` | `quit` | Ends the dig at once, and prints the final report. So does the end of the input. |
+| `finish` | `quit` | Ends the dig and prints the final report, as the end of the input does. |
 
 Drawing, sieving and removing each take one digger, and the day ends by itself when all three have a
 job. Orders can share a line, with commas between them, and a line may run on into the next day.
@@ -71,13 +71,13 @@ result. The notes then end like this:
 - Until the dig ends, only a line with the order `next` gives up a day's unused diggers. It never
   gives up a whole day that a job on the same line has only just brought on.
 - The words of two orders never pass as one order, unless they read `c d e` where they meet.
-- The findings cover just the layers that you drew or dated, and the score is the sum of their points.
+- The findings cover just the layers that you drew or dated, and the score adds up their points.
 - Each finding's date range holds in every history that agrees with your records, and contains the
   true year.
 - Only the final report looks up the true history, and no order is taken after it.
 
-The proofs rely on a check that runs as each site is invented: no layer lies on a later one, or holds
-a find that it couldn't have held.
+The proofs rely on a check that runs as each site is invented: no layer lies on a later one, or
+holds a find that it couldn't have held.
 
 ## What's only tested
 
@@ -96,6 +96,7 @@ a find that it couldn't have held.
 
 ## Working on the game
 
-NOTES.md has the finer rules. A line is read in src/orders.stet and run in src/talk.stet, one step
-at a time by src/steps.stet. The state of the dig is in src/dig.stet, and its lab in src/lab.stet.
-Each test file in src/ is named for its subject, and the helpers that they share are in src/testing/.
+NOTES.md has the finer rules. A line is read in src/orders.stet and run in src/talk.stet, and each
+step of it is done in src/steps.stet. The state of the dig is in src/dig.stet, and its lab is in
+src/lab.stet. Each test file in src/ is named for its subject, and the helpers that they share are
+in src/testing/.
