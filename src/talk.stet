@@ -168,9 +168,7 @@ pub fn answer(edit dig: Dig, line: Str) -> Answer {
     if has_all_that_is_due(old dig) { has_all_that_is_due(now) }
   }
 
-  orders = parse(line) catch mistake {
-    return Answer { text: wording.explain_mistake(mistake) + wording.status(dig) }
-  }
+  orders = parse(line) catch mistake { return Answer { text: wording.reject_line(dig, mistake) } }
 
   first_day = dig.day()
   var reply = obey_all(edit dig, orders)

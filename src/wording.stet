@@ -41,8 +41,8 @@ pub fn explain_refusal(refusal: Refusal) -> Text {
   reason + "\n"
 }
 
-pub fn explain_mistake(mistake: Mistake) -> Text {
-  reason: Text = match mistake {
+fn explain_mistake(mistake: Mistake) -> Text {
+  match mistake {
     :unknown_order(word) => "\"{word}\" isn't an order. Try \"help\"."
     :needs_spot(verb) => "Say where, as in \"{verb} a\"."
     :not_a_spot(word) => "\"{word}\" isn't a spot. They're A to F, and a comma goes between orders."
@@ -51,6 +51,9 @@ pub fn explain_mistake(mistake: Mistake) -> Text {
     :not_a_number(word) => "\"{word}\" isn't the number of a find."
     :takes_nothing(verb) => "Nothing goes after \"{verb}\"."
   }
+}
 
-  reason + " Nothing was done.\n"
+// The whole answer to a line with a mistake in it.
+pub fn reject_line(dig: Dig, mistake: Mistake) -> Text {
+  "{explain_mistake(mistake)} Nothing was done.\n{status(dig)}"
 }
